@@ -1,0 +1,69 @@
+// How blurry each of the four facts is, and the moves that change that.
+import ./facts { Fact, age_count, category_count }
+import ./grouping { Grouping }
+
+const first_band_years = 5
+
+pub type Blur { neighborhoods: Grouping, pets: Grouping, hobbies: Grouping, ages: Grouping }
+  claim @neighborhoods.leaders.size == category_count and @pets.leaders.size == category_count
+  claim @hobbies.leaders.size == category_count and @ages.leaders.size == age_count
+  // A band that's labeled 20–29 has every age between those.
+  claim @ages.is_banded()
+
+// These are the only ways to make a fact blurrier, for the page and for a student alike.
+pub type Move = widen_ages | combine(fact: Fact, a: Int, b: Int)
+
+pub fn Blur.exact() -> Blur {
+  Blur {
+    neighborhoods: Grouping.exact(category_count),
+    pets: Grouping.exact(category_count),
+    hobbies: Grouping.exact(category_count),
+    ages: Grouping.exact(age_count),
+  }
+}
+
+pub fn Blur.grouping(self, fact: Fact) -> read Grouping {
+  match fact {
+    :neighborhood => @neighborhoods
+    :pet => @pets
+    :hobby => @hobbies
+    :age => @ages
+  }
+}
+
+pub spec fn Blur.covers(self, finer: Blur) -> Bool {
+  every fact: Fact { @grouping(fact).covers(finer.grouping(fact)) }
+}
+
+// Exact ages widen to bands of five years, and after that the bands pair up. An age can only be
+// combined with the next one.
+pub fn Blur.after(self, move: Move) -> Blur {
+  require if move is :combine(:age, a, b) { b == a + 1 }
+  claim result.covers(self)
+
+  match move {
+    :widen_ages =>
+      @replacing(:age, @ages.widened(if @ages.is_exact() { first_band_years } else { 2 }))
+    :combine(fact, a, b) => @replacing(fact, @grouping(fact).joined(a, b))
+  }
+}
+
+// Takes a category out of its group, or starts a new band at an age.
+pub fn Blur.sharpened(self, fact: Fact, value: Int) -> Blur {
+  claim @covers(result)
+
+  if fact == :age { return @replacing(:age, @ages.cut_before(value)) }
+  @replacing(fact, @grouping(fact).without(value))
+}
+
+fn Blur.replacing(self, fact: Fact, take grouping: Grouping) -> Blur {
+  proved require grouping.leaders.size == fact.value_count
+  proved require if fact == :age { grouping.is_banded() }
+
+  match fact {
+    :neighborhood => Blur { ..self, neighborhoods: grouping }
+    :pet => Blur { ..self, pets: grouping }
+    :hobby => Blur { ..self, hobbies: grouping }
+    :age => Blur { ..self, ages: grouping }
+  }
+}
