@@ -13,6 +13,15 @@ pub type Blur { neighborhoods: Grouping, pets: Grouping, hobbies: Grouping, ages
 // These are the only ways to make a fact blurrier, for the page and for a student alike.
 pub type Move = widen_ages | combine(fact: Fact, a: Int, b: Int)
 
+// An age can only be combined with the next one, so that a band never has a gap.
+pub fn Move.is_legal(self) -> Bool {
+  match self {
+    :widen_ages => true
+    :combine(:age, a, b) => 0 < b < age_count and a == b - 1
+    :combine(_, a, b) => 0 <= a < category_count and 0 <= b < category_count
+  }
+}
+
 pub fn Blur.exact() -> Blur {
   Blur {
     neighborhoods: Grouping.exact(category_count),
@@ -35,10 +44,9 @@ pub spec fn Blur.covers(self, finer: Blur) -> Bool {
   every fact: Fact { @grouping(fact).covers(finer.grouping(fact)) }
 }
 
-// Exact ages widen to bands of five years, and after that the bands pair up. An age can only be
-// combined with the next one.
+// Exact ages widen to bands of five years, and after that the bands pair up.
 pub fn Blur.after(self, move: Move) -> Blur {
-  require if move is :combine(:age, a, b) { b == a + 1 }
+  require move.is_legal()
   claim result.covers(self)
 
   match move {

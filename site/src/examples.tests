@@ -1,0 +1,32 @@
+// A crowd that's small enough to work out by hand, and a way to generate blurs.
+import ./blur { Blur }
+import ./crowd { AgeValue, CategoryValue, Person }
+import ./facts { Fact }
+
+// Ann, Bo and Cy live at the Harbor, and Di and Ed in the Old Town. Cy has a cat, Ed has a fish and
+// the rest have dogs. They're 20, 24, 25, 39 and 40, and they all play soccer.
+pub fn five_people() -> List<Person> {
+  [
+    Person { id: 0, name: "Ann", neighborhood: 0, pet: 0, hobby: 0, age: 0 },
+    Person { id: 1, name: "Bo", neighborhood: 0, pet: 0, hobby: 0, age: 4 },
+    Person { id: 2, name: "Cy", neighborhood: 0, pet: 1, hobby: 0, age: 5 },
+    Person { id: 3, name: "Di", neighborhood: 1, pet: 0, hobby: 0, age: 19 },
+    Person { id: 4, name: "Ed", neighborhood: 1, pet: 2, hobby: 0, age: 20 },
+  ]
+}
+
+pub type Change = widen | combine(Fact, AgeValue, CategoryValue) | sharpen(Fact, AgeValue)
+
+pub fn blur_from(changes: [Change]) -> Blur {
+  var blurred = Blur.exact()
+  for change in changes {
+    blurred = match change {
+      :widen => blurred.after(:widen_ages)
+      :combine(:age, age, _) => blurred.after(:combine(:age, age % 39, age % 39 + 1))
+      :combine(fact, a, b) => blurred.after(:combine(fact, a % fact.value_count, b))
+      :sharpen(fact, value) => blurred.sharpened(fact, value % fact.value_count)
+    }
+  }
+
+  blurred
+}

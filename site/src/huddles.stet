@@ -1,0 +1,129 @@
+// Who huddles with whom, and whether everyone has enough company. The brief's rules are claimed
+// here.
+import ./blur { Blur, Move }
+import ./crowd { Person }
+import ./facts { Fact }
+
+// What an onlooker gets to see: some of the facts, each as blurry as `blur` makes it.
+pub data Lens { visible: List<Fact>, blur: Blur }
+
+pub type Huddle { pub readonly members: List<Person> }
+  claim @members.size > 0
+
+// Any member can stand for the rest, since they all look alike.
+pub fn Huddle.first(self) -> read Person { @members[0] }
+
+pub fn Huddle.size(self) -> Int { @members.size }
+
+pub fn Lens.alike(self, a: Person, b: Person) -> Bool {
+  claim result == every fact in @visible {
+    @blur.grouping(fact).leaders[a.value(fact)] == @blur.grouping(fact).leaders[b.value(fact)]
+  }
+
+  claim if @blur == Blur.exact() {
+    result == every fact in @visible { a.value(fact) == b.value(fact) }
+  }
+
+  @visible.all(fact => @blur.grouping(fact).together(a.value(fact), b.value(fact)))
+}
+
+pub fn gather(people: [Person], lens: Lens) -> List<Huddle> {
+  // Everyone is in a huddle, and nobody is in two.
+  claim every person in people {
+    any huddle in result { huddle.members.has(person) }
+  }
+
+  claim every i, huddle in result {
+    every j in 0..i {
+      every person in huddle.members { not result[j].members.has(person) }
+    }
+  }
+
+  // People share a huddle exactly when all their visible facts match.
+  claim every huddle in result {
+    every a in huddle.members {
+      every b in people { huddle.members.has(b) == lens.alike(a, b) }
+    }
+  }
+
+  // Nobody is made up or counted twice, which would make a huddle seem larger than it is.
+  claim every huddle in result {
+    huddle.members == people.filter(other => lens.alike(huddle.first(), other))
+  }
+
+  var huddles = List<Huddle>()
+  for person in people {
+    invariant every huddle in huddles {
+      huddle.members == people.filter(other => lens.alike(huddle.first(), other))
+    }
+
+    if huddles.any(huddle => lens.alike(huddle.first(), person)) { continue }
+    huddles.push(huddle_of(people, lens, person))
+  }
+
+  huddles
+}
+
+fn huddle_of(people: [Person], lens: Lens, person: Person) -> Huddle {
+  proved require people.has(person)
+  claim result.members == people.filter(other => lens.alike(result.first(), other))
+  claim lens.alike(result.first(), person)
+
+  members = people.filter(other => lens.alike(person, other))
+  prove lens.alike(person, members[0])
+  prove every other in people { lens.alike(person, other) == lens.alike(members[0], other) }
+  Huddle { members }
+}
+
+// Returns how many people are in a huddle of fewer than `goal`.
+pub fn count_exposed(people: [Person], lens: Lens, goal: Int) -> Int {
+  claim (result == 0) == every huddle in gather(people, lens) { huddle.size() >= goal }
+
+  prove every huddle in gather(people, lens) {
+    every person in huddle.members { count_lookalikes(people, lens, person) == huddle.size() }
+  } by {
+    lookalikes_have_equal_company(people, lens, huddle.first(), person)
+  }
+
+  people.count(person => count_lookalikes(people, lens, person) < goal)
+}
+
+// The count includes the person themselves.
+pub fn count_lookalikes(people: [Person], lens: Lens, person: Person) -> Int {
+  people.count(other => lens.alike(person, other))
+}
+
+proof fn lookalikes_have_equal_company(people: [Person], lens: Lens, a: Person, b: Person) {
+  require lens.alike(a, b)
+  claim count_lookalikes(people, lens, a) == count_lookalikes(people, lens, b)
+}
+
+pub proof fn blurring_never_splits_a_huddle(people: [Person], lens: Lens, move: Move) {
+  require move.is_legal()
+  claim every huddle in gather(people, lens) {
+    any wider in gather(people, Lens { ..lens, blur: lens.blur.after(move) }) {
+      every person in huddle.members { wider.members.has(person) }
+    }
+  }
+
+  blurred = Lens { ..lens, blur: lens.blur.after(move) }
+  prove every huddle in gather(people, lens) {
+    every person in huddle.members { people.has(person) and blurred.alike(huddle.first(), person) }
+  }
+
+  prove every huddle in gather(people, lens) {
+    any wider in gather(people, blurred) { wider.members.has(huddle.first()) }
+  }
+}
+
+// This is the harm, from the crowd's side: blurring never leaves anyone with less company.
+pub proof fn blurring_never_exposes_anyone(
+  people: [Person],
+  lens: Lens,
+  move: Move,
+  person: Person,
+) {
+  require move.is_legal()
+  claim count_lookalikes(people, Lens { ..lens, blur: lens.blur.after(move) }, person)
+    >= count_lookalikes(people, lens, person)
+}
