@@ -1,0 +1,76 @@
+// The page's own way to blur. It's tidy and shortsighted on purpose, so that a class can follow it
+// and then beat it: it only widens all the age bands at once, or combines a fact's two rarest
+// groups.
+import ./blur { Blur, Move }
+import ./detail
+import ./facts { Fact }
+import ./huddles { count_exposed, count_lookalikes, gather }
+import ./puzzle { Puzzle }
+
+// `blurs` has the exact facts first, and then what each move leaves.
+pub type Plan { pub readonly moves: List<Move>, pub readonly blurs: List<Blur> }
+  claim @blurs.size == @moves.size + 1 and @blurs[0] == Blur.exact()
+  claim every i, move in @moves { move.is_legal() and @blurs[i + 1] == @blurs[i].after(move) }
+
+pub fn Plan.answer(self) -> read Blur { @blurs[@moves.size] }
+
+pub fn plan(puzzle: Puzzle) -> Plan {
+  claim every huddle in gather(puzzle.people, puzzle.lens(result.answer())) {
+    huddle.size() >= puzzle.goal
+  }
+
+  // It blurs no further once everyone has company.
+  claim every i in 0..result.moves.size { needs_more(puzzle, result.blurs[i]) }
+
+  var moves = List<Move>(), blurs: List<Blur> = [Blur.exact()]
+  while needs_more(puzzle, blurs[moves.size]) {
+    move = best_move(puzzle, blurs[moves.size])
+    blurs.push(blurs[moves.size].after(move))
+    moves.push(move)
+  }
+
+  Plan { moves, blurs }
+}
+
+fn needs_more(puzzle: Puzzle, blurred: Blur) -> Bool {
+  count_exposed(puzzle.people, puzzle.lens(blurred), puzzle.goal) != 0
+}
+
+// Returns the move that buys the most company for the detail that it costs.
+fn best_move(puzzle: Puzzle, blurred: Blur) -> Move {
+  claim result.is_legal()
+
+  var best: (Move, F64)? = none
+  for fact in puzzle.visible {
+    invariant if best is some((move, _)) { move.is_legal() }
+
+    move = next_move(puzzle, blurred, fact) else continue
+    worth = worth_of(puzzle, fact, blurred, blurred.after(move))
+    if worth > (best?.1 else -1.0) { best = (move, worth) }
+  }
+
+  best?.0 else panic("with every fact blurred away, the whole crowd is one large enough huddle")
+}
+
+// Returns none if the fact has nothing left to blur.
+fn next_move(puzzle: Puzzle, blurred: Blur, fact: Fact) -> Move? {
+  grouping = blurred.grouping(fact)
+  held = puzzle.people.map(person => grouping.leaders[person.value(fact)])
+  var groups = grouping.groups().filter(group => held.has(group))
+  groups.sort_by(group => held.count(other => other == group))
+  [rarest, next_rarest, ..] = groups else return none
+  if fact == :age { :widen_ages } else { :combine(fact, rarest, next_rarest) }
+}
+
+// Adding one avoids dividing by zero, and favors the cheapest move when none of them helps yet.
+fn worth_of(puzzle: Puzzle, fact: Fact, from: Blur, to: Blur) -> F64 {
+  gain = missing_company(puzzle, from) - missing_company(puzzle, to)
+  cost =
+    detail.count_hidden(puzzle.people, fact, to) - detail.count_hidden(puzzle.people, fact, from)
+  F64(gain + 1) / F64(cost + 1)
+}
+
+fn missing_company(puzzle: Puzzle, blurred: Blur) -> Int {
+  lens = puzzle.lens(blurred)
+  puzzle.people.sum(person => max(0, puzzle.goal - count_lookalikes(puzzle.people, lens, person)))
+}

@@ -1,0 +1,39 @@
+import ./crowd { CrowdNumber }
+import ./examples { five_people }
+import ./puzzle { Goal }
+
+fn moves(visible: List<Fact>, goal: Goal) -> List<Move> {
+  plan(Puzzle { people: five_people(), visible, goal }).moves
+}
+
+test "a crowd that already has company isn't blurred" {
+  expect moves([], 5).is_empty()
+  expect moves([:neighborhood], 2).is_empty()
+}
+
+test "the rarest categories go first, and those that nobody has are left alone" {
+  answer = plan(Puzzle { people: five_people(), visible: [:pet], goal: 2 }).answer()
+  expect answer.grouping(:pet).leaders == [0, 1, 1, 3, 4, 5]
+}
+
+test "age bands widen until even the oldest has company" {
+  expect moves([:age], 2) == List.filled(4, Move.widen_ages)
+}
+
+test "age bands stop widening once they are wide enough" {
+  answer =
+    plan(Puzzle { people: five_people()[..3].list(), visible: [:pet, :age], goal: 3 }).answer()
+  expect answer.grouping(:age).groups() == [0, 10, 20, 30]
+}
+
+test "every plan ends in success" (number: CrowdNumber, goal: Goal, switches: [Bool; 4]) {
+  visible = Fact.all.filter(fact => switches[Int(fact)])
+  puzzle = Puzzle { people: crowd.invent(number, 12 + number % 20), visible, goal }
+  expect puzzle.outcome(plan(puzzle).answer()).is_success()
+}
+
+test "the largest crowd gets a plan for every goal" {
+  puzzle = Puzzle { people: crowd.invent(1, 96), visible: Fact.all.list(), goal: each(2..9) }
+  expect puzzle.outcome(plan(puzzle).answer()).is_success()
+  expect not puzzle.outcome(Blur.exact()).is_success()
+}

@@ -1,0 +1,57 @@
+// The problem that the teacher sets, and how a blur fares at it.
+import ./blur { Blur }
+import ./crowd { Person }
+import ./detail { Share }
+import ./facts { Fact }
+import ./huddles { Huddle, Lens, count_exposed, gather }
+
+pub const smallest_goal = 2
+pub const largest_goal = 8
+
+// How many people every huddle should have.
+pub type Goal = Int where smallest_goal <= it <= largest_goal
+
+pub data Puzzle { people: List<Person>, visible: List<Fact>, goal: Goal } where goal <= people.size
+
+pub fn Puzzle.lens(self, blurred: Blur) -> Lens { Lens { visible: @visible, blur: blurred } }
+
+// The page draws its huddles, its verdict and its meter from one of these, so they always agree.
+pub type Outcome {
+  pub readonly people: List<Person>,
+  pub readonly goal: Goal,
+  pub readonly lens: Lens,
+  pub readonly huddles: List<Huddle>,
+  pub readonly exposed: Int,
+  pub readonly lost: Share,
+}
+  claim @huddles == gather(@people, @lens)
+  claim (@exposed == 0) == every huddle in @huddles { huddle.size() >= @goal }
+
+pub fn Puzzle.outcome(self, blurred: Blur) -> Outcome {
+  claim result.people == @people and result.goal == @goal
+  claim result.lens == Lens { visible: @visible, blur: blurred }
+
+  lens = @lens(blurred)
+  Outcome {
+    people: @people,
+    goal: @goal,
+    lens,
+    huddles: gather(@people, lens),
+    exposed: count_exposed(@people, lens, @goal),
+    lost: detail.lost(@people, lens),
+  }
+}
+
+pub fn Outcome.is_success(self) -> Bool {
+  claim result == every huddle in @huddles { huddle.size() >= @goal }
+
+  // This is the harm: being told that all is well while the visible facts fit you and nobody else.
+  claim if result {
+    every person in @people { @people.count(other => @lens.alike(person, other)) > 1 }
+  }
+
+  prove (@exposed == 0) == (count_exposed(@people, @lens, @goal) == 0)
+  @exposed == 0
+}
+
+pub fn Outcome.count_alone(self) -> Int { @huddles.count(huddle => huddle.size() == 1) }
