@@ -1,0 +1,96 @@
+// Spreads the huddles over the floor in rows, as large as they'll fit.
+import ./crowd { Person }
+import ./huddle_shape { Point, Shape, shape }
+import ./huddles { Huddle, Lens }
+import ./wording
+
+const gap = 12.0
+const largest_scale = 2.4
+const smallest_scale = 0.7
+const most_huddles_with_words = 30
+
+pub data Spot { huddle: Huddle, shape: Shape, top: Point }
+pub data Seat { person: Person, at: Point, huddle_size: Int }
+
+// Spots and seats are in the huddles' own units, which `scale` turns into the floor's.
+pub data Floor { width: F64, height: F64, scale: F64, spots: List<Spot>, seats: List<Seat> }
+
+// If the huddles would be too small to read at this height, the floor grows taller.
+pub fn arrange(huddles: [Huddle], lens: Lens, width: F64, height: F64) -> Floor {
+  by_size = huddles.sorted_by(huddle => (-huddle.size(), shared_values(huddle, lens)))
+  is_brief = huddles.size > most_huddles_with_words
+  shapes = by_size.map(huddle => shape(huddle.size(), wording.tags(huddle.first(), lens, is_brief)))
+
+  scale = fitting_scale(shapes, width, height)
+  rows = into_rows(shapes, width / scale)
+  depth = max(height / scale, total_height(rows))
+  tops = spread(rows, width / scale, depth)
+  spots =
+    List.filled_by(tops.size, i => Spot { huddle: by_size[i], shape: shapes[i], top: tops[i] })
+  Floor { width, height: depth * scale, scale, seats: seats_in(spots), spots }
+}
+
+fn shared_values(huddle: Huddle, lens: Lens) -> List<Int> {
+  lens.visible.map(fact => lens.blur.grouping(fact).leaders[huddle.first().value(fact)])
+}
+
+fn fitting_scale(shapes: [Shape], width: F64, height: F64) -> F64 {
+  widest = shapes.map(each => each.width).max() else 0.0
+  var scale = min(largest_scale, width / (widest + gap))
+  while scale > smallest_scale and total_height(into_rows(shapes, width / scale)) > height / scale {
+    scale *= 0.97
+  }
+
+  scale
+}
+
+data Row { widths: List<F64>, height: F64 }
+
+fn Row.width(self) -> F64 { @widths.sum(width => width + gap) }
+
+fn total_height(rows: [Row]) -> F64 { rows.sum(row => row.height + gap) }
+
+fn into_rows(shapes: [Shape], width: F64) -> List<Row> {
+  var rows = List<Row>()
+  for next in shapes {
+    fits = rows.last() is some(last) and last.width() + next.width + gap <= width
+    if not fits { rows.push(Row { widths: [], height: 0.0 }) }
+    edit row = rows[rows.size - 1]
+    row.widths.push(next.width)
+    row.height = max(row.height, next.height)
+  }
+
+  rows
+}
+
+// Returns the middle of each huddle's top edge, with the spare room shared out evenly.
+fn spread(rows: [Row], width: F64, height: F64) -> List<Point> {
+  var tops = List<Point>()
+  spare_height = (height - total_height(rows)) / F64(rows.size + 1)
+  var y = spare_height + gap / 2.0
+  for row in rows {
+    spare_width = (width - row.width()) / F64(row.widths.size + 1)
+    var x = spare_width + gap / 2.0
+    for each in row.widths {
+      tops.push(Point { x: x + each / 2.0, y })
+      x += each + gap + spare_width
+    }
+
+    y += row.height + gap + spare_height
+  }
+
+  tops
+}
+
+// The seats stay in the crowd's order, since a face that's moved in the document stops gliding.
+fn seats_in(spots: [Spot]) -> List<Seat> {
+  var seats = List<Seat>()
+  for spot in spots {
+    for i, person in spot.huddle.members {
+      at = Point { x: spot.top.x + spot.shape.faces[i].x, y: spot.top.y + spot.shape.faces[i].y }
+      seats.push(Seat { person, at, huddle_size: spot.huddle.size() })
+    }
+  }
+
+  seats.sorted_by(seat => seat.person.id)
+}
