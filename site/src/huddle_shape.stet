@@ -25,7 +25,8 @@ pub data Shape {
 
 pub fn shape(size: Int, tags: [Tag]) -> Shape {
   rows = row_sizes(size)
-  rug_width = F64((rows.max() else 1) - 1) * face_spacing + 2.0 * side_margin
+  faces = place_faces(rows)
+  rug_width = 2.0 * ((faces.map(face => face.x).max() else 0.0) + side_margin)
   rug_height = F64(rows.size - 1) * row_spacing + top_margin + bottom_margin
   lines = wrap(tags, max(rug_width, narrowest_tag_line))
   Shape {
@@ -33,7 +34,7 @@ pub fn shape(size: Int, tags: [Tag]) -> Shape {
     height: rug_height + F64(lines.size) * (tag_height + tag_gap),
     rug_width,
     rug_height,
-    faces: place_faces(rows),
+    faces,
     tags: place_tags(lines, rug_height + tag_gap),
   }
 }
@@ -41,20 +42,24 @@ pub fn shape(size: Int, tags: [Tag]) -> Shape {
 // Shares the people out among as many rows as keep the huddle wider than it's tall.
 fn row_sizes(size: Int) -> List<Int> {
   var count = 1
-  while size > count * (count + 1) * 3 / 2 { count += 1 }
+  while size > count * (2 * count + 1) { count += 1 }
   List.filled_by(count, row => (size + row) / count)
 }
 
 fn place_faces(rows: [Int]) -> List<Point> {
   var faces = List<Point>()
   for row, size in rows {
+    // Each row looks out between the heads of the one in front.
+    stagger = F64((size + row) % 2) / 2.0
     for seat in 0..size {
-      x = (F64(seat) - F64(size - 1) / 2.0) * face_spacing
+      x = (F64(seat) + stagger - F64(size - 1) / 2.0) * face_spacing
       faces.push(Point { x, y: top_margin + F64(row) * row_spacing })
     }
   }
 
-  faces
+  across = faces.map(face => face.x)
+  middle = ((across.min() else 0.0) + (across.max() else 0.0)) / 2.0
+  faces.map(face => Point { ..face, x: face.x - middle })
 }
 
 // SVG can't size a box to its text, so this is a generous guess for a 12px font.

@@ -5,6 +5,7 @@ import ./huddles { Huddle, Lens }
 import ./wording
 
 const gap = 12.0
+const widest_extra_gap = 20.0
 const largest_scale = 2.4
 const smallest_scale = 0.7
 const most_huddles_with_words = 30
@@ -69,8 +70,8 @@ fn spread(rows: [Row], width: F64, height: F64) -> List<Point> {
   spare_height = (height - total_height(rows)) / F64(rows.size + 1)
   var y = spare_height + gap / 2.0
   for row in rows {
-    spare_width = (width - row.width()) / F64(row.widths.size + 1)
-    var x = spare_width + gap / 2.0
+    spare_width = min((width - row.width()) / F64(row.widths.size + 1), widest_extra_gap)
+    var x = (width - row.width() - spare_width * F64(row.widths.size - 1) + gap) / 2.0
     for each in row.widths {
       tops.push(Point { x: x + each / 2.0, y })
       x += each + gap + spare_width

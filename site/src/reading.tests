@@ -1,0 +1,40 @@
+// Helpers that set the page up and read it back.
+import test_tabs { BrowserTab, css, open_tab }
+
+pub fn headline(tab: BrowserTab) -> Text { tab.texts(css(".verdict h2")).join("") }
+
+pub fn count_hiding(tab: BrowserTab) -> Int { tab.count(css(".floor .face.is-hiding")) }
+
+pub fn count_huddles(tab: BrowserTab) -> Int { tab.count(css(".huddle")) }
+
+// Each huddle's description, in the order that they're drawn.
+pub fn huddle_labels(tab: BrowserTab) -> List<Text> {
+  List.filled_by(count_huddles(tab), i => tab.name_of(css(".huddle:nth-of-type({i + 1})")))
+}
+
+// The page tests' answers are worked out by hand from these twelve people.
+//
+//   Yara    Station  Fish    Knitting  52  teal
+//   Vera    Station  Dog     Baking    59  mustard
+//   Zane    Station  Cat     Knitting  47  denim
+//   Basil   Station  Cat     Soccer    31  plum
+//   Elif    Harbor   Cat     Guitar    27  denim
+//   Mateo   Harbor   Rabbit  Bowling   55  teal
+//   Omar    Orchard  Dog     Bowling   40  teal
+//   Camila  Station  Fish    Soccer    26  teal
+//   Lars    Station  Fish    Bowling   50  berry
+//   Tariq   Pines    Cat     Baking    32  berry
+//   Yuki    Harbor   Cat     Soccer    33  berry
+//   Kofi    Meadow   Dog     Painting  51  moss
+pub fn open_twelve(facts: [Str]) -> BrowserTab {
+  tab = open_tab("/")
+  tab.type("People in the crowd", "12")
+  for fact in facts { tab.click(fact) }
+  tab
+}
+
+// Names those of the twelve whose drawing has a part that matches the selector.
+pub fn drawn_with(tab: BrowserTab, selector: Str) -> Text {
+  names = "Yara Vera Zane Basil Elif Mateo Omar Camila Lars Tariq Yuki Kofi".words().list()
+  names.filter(name => tab.count(css(".figure[data-tip={name}] {selector}")) > 0).join(" ")
+}

@@ -1,0 +1,14 @@
+.floor { display: block; width: 100%; flex: 1 1 auto; min-height: 0; user-select: none }
+
+.rug { fill: var(--rug); stroke: var(--rug-edge); stroke-width: 1.3; stroke-dasharray: 4 3.5; stroke-linecap: round }
+.tag rect { fill: var(--fact-tint) }
+.tag text { fill: var(--fact-ink); font-size: 12px; font-weight: 600; text-anchor: middle }
+
+@media (prefers-reduced-motion: no-preference) {
+  .figure { transition: transform 0.7s cubic-bezier(0.5, 0, 0.2, 1) calc(var(--turn) * 2ms) }
+  .huddle { animation: unroll 0.35s 0.3s backwards }
+}
+
+@keyframes unroll {
+  from { opacity: 0 }
+}
