@@ -7,6 +7,7 @@
   --font-size: 15px;
   --radius: 10px;
   --paper: light-dark(#f8f1e6, #1d1917);
+  --secondary: light-dark(#eee3d1, #3a3330);
   --floor: light-dark(#fffdf8, #2a2523);
   --alarm: light-dark(#b02a42, #ff9aa6);
   --cheer: light-dark(#226b43, #8fdcab);
@@ -40,8 +41,24 @@ main { padding: 1rem 1.5rem }
 .masthead p { margin: 0; color: var(--muted-foreground) }
 
 .controls { grid-area: controls; min-width: 0 }
-.panel { display: flex; flex-direction: column; gap: 0.9rem; padding-top: 0.9rem }
+.controls [role="tablist"] { justify-content: space-between; gap: 0; counter-reset: chapter }
+.controls [role="tab"] { gap: 0.35rem; padding-inline: 0.2rem; font-weight: 600 }
+
+.controls [role="tab"]::before {
+  counter-increment: chapter;
+  content: counter(chapter) / "";
+  width: 1.6em;
+  border-radius: 50%;
+  background: var(--border);
+  font-size: 0.8em;
+  line-height: 1.6;
+}
+
+.controls [role="tab"][aria-selected="true"]::before { background: var(--primary); color: var(--primary-foreground) }
+
+.panel { display: flex; flex-direction: column; gap: 0.75rem; margin: 0; padding-top: 0.9rem }
 .panel > * { margin: 0 }
+.fact-cards { display: grid; gap: 0.4rem }
 
 .scene {
   grid-area: scene;
@@ -62,6 +79,8 @@ main { padding: 1rem 1.5rem }
 .verdict h2 { margin: 0; font-family: var(--font-heading); font-size: 2rem; line-height: 1.2 }
 .verdict p { margin: 0.15rem 0 0; font-size: 1rem }
 .verdict.is-alarmed h2 { color: var(--alarm) }
+.verdict.is-success { background: light-dark(#e2f1dc, #2a4032) }
+.verdict.is-success h2 { color: var(--cheer) }
 
 @media (width < 900px) {
   main { padding: 0.75rem }

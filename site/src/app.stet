@@ -1,33 +1,27 @@
 import site
 import widgets/tooltips
-import ./blur { Blur }
+import ./chapters
+import ./controls { Controls }
 import ./crowd { Looks }
 import ./face { Face }
-import ./lesson
-import ./puzzle { Puzzle, smallest_goal }
-import ./reveal_panel { RevealPanel }
+import ./meter { Meter }
 import ./stage { Stage }
-import ./verdict
 
 const config = site.Config { base: "./" }
-
-live outcome = Puzzle { ..lesson.puzzle, goal: smallest_goal }.outcome(Blur.exact())
-live said = verdict.on_revealing(@outcome)
 
 view Page() {
   <main>
     <div class="classroom">
       <Masthead/>
       <section class="scene" aria-label="The crowd">
-        <div class="verdict is-{@said.tone.name}" role="status">
-          <h2>{@said.headline}</h2>
-          <p>{@said.detail}</p>
+        <div class="verdict is-{chapters.said.tone.name}" role="status">
+          <h2>{chapters.said.headline}</h2>
+          <p>{chapters.said.detail}</p>
         </div>
-        <Stage outcome={@outcome}/>
+        <Stage outcome={chapters.outcome}/>
+        if chapters.current != :revealing { <Meter lost={chapters.outcome.lost}/> }
       </section>
-      <section class="controls" aria-label="Controls">
-        <div class="panel"><RevealPanel/></div>
-      </section>
+      <Controls/>
     </div>
     <tooltips.Tooltips/>
   </main>

@@ -15,6 +15,10 @@ pub fn set_visible(fact: Fact, is_on: Bool) {
   @visible = Fact.all.filter(other => if other == fact { is_on } else { @visible.has(other) })
 }
 
+pub fn show_every_fact() { @visible = Fact.all.list() }
+
+pub fn set_goal(size: Goal) { @goal = size }
+
 pub fn set_crowd_size(size: CrowdSize) { @crowd_size = size }
 
 // Picks any crowd but the present one.

@@ -3,6 +3,8 @@ import test_tabs { BrowserTab, css, open_tab }
 
 pub fn headline(tab: BrowserTab) -> Text { tab.texts(css(".verdict h2")).join("") }
 
+pub fn meter(tab: BrowserTab) -> Text { tab.texts(css(".meter strong")).join("") }
+
 pub fn count_hiding(tab: BrowserTab) -> Int { tab.count(css(".floor .face.is-hiding")) }
 
 pub fn count_huddles(tab: BrowserTab) -> Int { tab.count(css(".huddle")) }

@@ -6,7 +6,12 @@
 
 @media (prefers-reduced-motion: no-preference) {
   .figure { transition: transform 0.7s cubic-bezier(0.5, 0, 0.2, 1) calc(var(--turn) * 2ms) }
+  :global(.verdict.is-success) ~ .floor .figure { animation: hop 0.4s calc(0.9s + var(--turn) * 9ms) 2 }
   .huddle { animation: unroll 0.35s 0.3s backwards }
+}
+
+@keyframes hop {
+  50% { translate: 0 -7px }
 }
 
 @keyframes unroll {

@@ -2,7 +2,9 @@
 import ./puzzle { Outcome }
 import ./wording
 
-pub type Tone = calm | alarmed
+const caveat = "That makes people harder to pick out. It doesn't guarantee anonymity."
+
+pub type Tone = calm | alarmed | success
 pub data Verdict { tone: Tone, headline: Text, detail: Text }
 
 fn are(count: Int) -> Str {
@@ -11,6 +13,8 @@ fn are(count: Int) -> Str {
 
 // While the facts are being revealed there's no goal yet, so this only says who's alone.
 pub fn on_revealing(outcome: Outcome) -> Verdict {
+  claim result.tone != :success
+
   total = outcome.people.size
   if outcome.lens.visible.is_empty() {
     return Verdict {
@@ -26,4 +30,32 @@ pub fn on_revealing(outcome: Outcome) -> Verdict {
     0 => Verdict { tone: :calm, headline: "Nobody is alone yet", detail }
     alone => Verdict { tone: :alarmed, headline: "{alone} of {total} {are(alone)} alone", detail }
   }
+}
+
+// This is the only place where success is declared, and it never is without the caveat.
+pub fn on_blurring(outcome: Outcome) -> Verdict {
+  claim (result.tone == :success)
+    == every huddle in outcome.huddles { huddle.size() >= outcome.goal }
+  claim if result.tone == :success { result.detail == caveat }
+
+  if outcome.is_success() {
+    headline = "Everyone has company, {outcome.goal} or more to a huddle"
+    return Verdict { tone: :success, headline, detail: caveat }
+  }
+
+  need = if outcome.exposed == 1 { "needs" } else { "need" }
+  headline = "{outcome.exposed} of {outcome.people.size} still {need} more company"
+  Verdict { tone: :alarmed, headline, detail: describe_exposed(outcome) }
+}
+
+fn describe_exposed(outcome: Outcome) -> Text {
+  alone = outcome.count_alone()
+  uneasy = outcome.exposed - alone
+  var parts = List<Text>()
+  if alone > 0 { parts.push("{alone} {are(alone)} alone") }
+  if uneasy > 0 {
+    parts.push("{uneasy} are in huddles of fewer than {outcome.goal}")
+  }
+
+  "{parts.join(", and ")}."
 }

@@ -1,5 +1,5 @@
 // Puts blurred facts into words.
-import ./blur { Blur }
+import ./blur { Blur, Move }
 import ./crowd { Person }
 import ./facts { Fact }
 import ./huddles { Huddle, Lens }
@@ -16,6 +16,23 @@ pub fn blurred_value(blurred: Blur, fact: Fact, value: Int) -> Text {
   if names.size == fact.value_count { return "Any {fact.name}" }
   if fact == :age and names.size > 1 { return "{names[0]}–{names[names.size - 1]}" }
   list_of(names, "or")
+}
+
+fn group_emoji(blurred: Blur, fact: Fact, value: Int) -> Text {
+  blurred.grouping(fact).group_of(value).map(other => fact.emoji(other)).join("")
+}
+
+pub fn legend(blurred: Blur, fact: Fact, value: Int) -> Text {
+  "{group_emoji(blurred, fact, value)} {blurred_value(blurred, fact, value)}".trim()
+}
+
+// Describes one of the page's moves, given the blur that it led to.
+pub fn describe_move(move: Move, blurred: Blur) -> Text {
+  match move {
+    :widen_ages => "Age bands widen to {blurred.grouping(:age).group_of(0).size} years."
+    :combine(fact, value, _) =>
+      "The rarest {fact.plural} are combined into “{blurred_value(blurred, fact, value)}”."
+  }
 }
 
 pub fn people(count: Int) -> Text { count.with_noun("person", "people") }
@@ -37,6 +54,6 @@ pub fn tags(person: Person, lens: Lens, is_brief: Bool) -> List<Tag> {
     group = lens.blur.grouping(fact).group_of(person.value(fact))
     has_words = fact == :age or (group.size == 1 and not is_brief)
     words = if has_words { blurred_value(lens.blur, fact, person.value(fact)) } else { "" }
-    Tag { fact, emoji: group.map(value => fact.emoji(value)).join(""), words }
+    Tag { fact, emoji: group_emoji(lens.blur, fact, person.value(fact)), words }
   })
 }

@@ -1,0 +1,85 @@
+import test_tabs { css, open_tab, role, wait }
+import ./reading {
+  count_hiding, count_huddles, drawn_with, headline, huddle_labels, meter, open_twelve,
+}
+
+with test_tabs
+
+// With 5 cats, 3 dogs, 3 fish and a rabbit, 50 pairs differ. Dogs with the rabbit hides 3 of them.
+test "the page blurs until everyone has company, and says what that doesn't mean" {
+  tab = open_twelve(["Pet"])
+  tab.click("Next: blur the facts")
+  expect headline(tab) == "1 of 12 still needs more company" and meter(tab) == "0.0%"
+
+  tab.click("Blur the facts")
+  expect headline(tab) == "Everyone has company, 3 or more to a huddle"
+  expect tab.has_text(css(".verdict"), "It doesn't guarantee anonymity.")
+  expect huddle_labels(tab) == ["5 people: Cat", "4 people: Dog or Rabbit", "3 people: Fish"]
+  expect tab.texts(css(".narration"))
+    == ["Step 1 of 1. The rarest pets are combined into “Dog or Rabbit”."]
+  expect tab.texts(css(".legend li"))[..2] == ["🐶🐰 Dog or Rabbit", "🐱 Cat"]
+  expect meter(tab) == "6.0%" and count_hiding(tab) == 0
+  expect (tab.attribute(css(".scarf"), "style") else "").contains("6%")
+  expect tab.is_visible("Watch again")
+}
+
+// Fish join the dogs and the rabbit, which hides 12 more pairs.
+test "a larger size costs more, and small huddles are uneasy but don't hide" {
+  tab = open_twelve(["Pet"])
+  tab.click("Blur")
+  tab.click("Skip to the end")
+  tab.click("At least 4")
+  expect meter(tab) == "30.0%" and count_huddles(tab) == 2
+
+  tab.click("Step back")
+  expect headline(tab) == "3 of 12 still need more company"
+  expect drawn_with(tab, ".is-uneasy") == "Yara Camila Lars" and count_hiding(tab) == 0
+  tab.click("Step back")
+  expect tab.is_visible("1 is alone, and 6 are in huddles of fewer than 4.")
+  expect tab.is_disabled("Step back")
+}
+
+test "success is declared just when no small huddle is drawn, all through a playback" {
+  tab = open_twelve(["Neighborhood", "Pet", "Hobby", "Age"])
+  tab.click("Blur")
+  always(
+    () => tab.is_visible(css(".verdict.is-success"))
+      == (tab.count(css(".huddle.is-content")) == count_huddles(tab)),
+    () => {
+      tab.click("Blur the facts")
+      wait(30s)
+    },
+  )
+  expect tab.is_visible(css(".verdict.is-success"))
+
+  tab.click("Watch again")
+  expect meter(tab) == "0.0%" and tab.is_visible("Pause")
+}
+
+test "pausing, stepping or leaving the chapter stops the playback" {
+  tab = open_twelve(["Pet", "Hobby", "Age"])
+  tab.click("Blur")
+  tab.click("Blur the facts")
+  tab.click(each("Pause", "Step forward", "Reveal"))
+  tab.click("Blur")
+  stopped_at = meter(tab)
+  wait(10s)
+  expect meter(tab) == stopped_at and tab.is_visible("Blur the facts")
+}
+
+test "the playback starts afresh after the facts have changed" {
+  tab = open_twelve(["Pet"])
+  for target in ["Blur", "Skip to the end", "Reveal", "Age", "Blur"] { tab.click(target) }
+  expect meter(tab) == "0.0%" and count_hiding(tab) == 12
+}
+
+test "the page says so when there's nothing to blur" {
+  tab = open_tab("/")
+  tab.click("Blur")
+  tab.click("Switch on all four")
+  expect count_hiding(tab) == 48
+
+  for target in ["Reveal", "Pet", "Hobby", "Age", "Blur"] { tab.click(target) }
+  expect tab.has_text(role(:tabpanel), "large enough already")
+    and not tab.is_visible("Blur the facts")
+}

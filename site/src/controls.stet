@@ -1,0 +1,39 @@
+// The tabs for the chapters, and the controls of the one that's open.
+import icons { Icon }
+import widgets/tabs
+import ./blur_panel { BlurPanel }
+import ./chapters { Chapter }
+import ./lesson
+import ./reveal_panel { RevealPanel }
+
+pub view Controls() {
+  <section class="controls" aria-label="Controls">
+    <tabs.Tabs
+      id="chapters"
+      aria-label="Chapters"
+      items={Chapter.all}
+      selected={chapters.current}
+      on.select={chapters.open(value)}
+    >
+      view label(chapter) { {chapter.title} }
+    </tabs.Tabs>
+    <tabs.Panel id="chapters" class="panel">
+      match chapters.current {
+        :revealing => <RevealPanel/>
+        _ if lesson.visible.is_empty() => <NoFacts/>
+        :blurring => <BlurPanel outcome={chapters.outcome}/>
+      }
+      if not lesson.visible.is_empty()
+          and Chapter.all.get(Int(chapters.current) + 1) is some(next) {
+        <button on.click={chapters.open(next)}>
+          {next.invitation}<Icon name={icons.arrow_right}/>
+        </button>
+      }
+    </tabs.Panel>
+  </section>
+}
+
+view NoFacts() {
+  <p>"No facts are switched on, so there's nothing to blur yet."</p>
+  <button class="primary" on.click={lesson.show_every_fact()}>"Switch on all four"</button>
+}

@@ -1,0 +1,21 @@
+// The choice of how large every huddle has to be.
+import ./lesson
+import ./puzzle { largest_goal, smallest_goal }
+
+pub view GoalPicker() {
+  <div class="row">
+    <strong id="goal-label">"Huddles of at least"</strong>
+    <div class="segmented end" role="group" aria-labelledby="goal-label">
+      for goal in smallest_goal..=largest_goal {
+        <button
+          class="small"
+          aria-label="At least {goal}"
+          aria-pressed={goal == lesson.goal}
+          on.click={lesson.set_goal(goal)}
+        >
+          "{goal}"
+        </button>
+      }
+    </div>
+  </div>
+}

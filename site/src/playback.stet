@@ -1,0 +1,19 @@
+// How much of the page's plan has been shown.
+import ./lesson
+import ./planner
+
+// Someone who's at the end stays there when they choose another size, so they can compare answers.
+type Position = step(Int) | end
+
+var position = Position.step(0)
+
+pub live plan = planner.plan(lesson.puzzle)
+pub live last_step = @plan.moves.size
+pub live step = if @position is :step(number) { min(number, @last_step) } else { @last_step }
+pub live shown = @plan.blurs[@step]
+
+pub fn go_to(number: Int) {
+  @position = if number >= @last_step { :end } else { :step(max(number, 0)) }
+}
+
+pub fn rewind() { @position = :step(0) }
