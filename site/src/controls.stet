@@ -3,6 +3,7 @@ import icons { Icon }
 import widgets/tabs
 import ./blur_panel { BlurPanel }
 import ./chapters { Chapter }
+import ./hand_panel { HandPanel }
 import ./lesson
 import ./reveal_panel { RevealPanel }
 
@@ -22,6 +23,7 @@ pub view Controls() {
         :revealing => <RevealPanel/>
         _ if lesson.visible.is_empty() => <NoFacts/>
         :blurring => <BlurPanel outcome={chapters.outcome}/>
+        :by_hand => <HandPanel/>
       }
       if not lesson.visible.is_empty()
           and Chapter.all.get(Int(chapters.current) + 1) is some(next) {

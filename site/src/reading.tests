@@ -40,3 +40,7 @@ pub fn drawn_with(tab: BrowserTab, selector: Str) -> Text {
   names = "Yara Vera Zane Basil Elif Mateo Omar Camila Lars Tariq Yuki Kofi".words().list()
   names.filter(name => tab.count(css(".figure[data-tip={name}] {selector}")) > 0).join(" ")
 }
+
+pub fn press_all(tab: BrowserTab, targets: [Str]) {
+  for target in targets { tab.click(target) }
+}

@@ -1,0 +1,92 @@
+import test_tabs { BrowserTab, css }
+import ./reading { count_hiding, count_huddles, huddle_labels, meter, open_twelve, press_all }
+
+with test_tabs
+
+fn open_editor(facts: [Str]) -> BrowserTab {
+  tab = open_twelve(facts)
+  tab.click("Your turn")
+  tab
+}
+
+test "two presses combine categories, and the scissors take one out again" {
+  tab = open_editor(["Pet"])
+  press_all(tab, ["Rabbit", "Cat"])
+  expect huddle_labels(tab) == ["6 people: Cat or Rabbit", "3 people: Dog", "3 people: Fish"]
+  expect meter(tab) == "10.0%"
+  expect tab.texts(css(".tile .emoji")).join("") == "🐶🐱🐰🐟🦜🐢"
+  expect tab.texts(css(".tile:not(.starts) .emoji")) == ["🐰"]
+
+  press_all(tab, ["Rabbit", "Fish", "Take Cat out"])
+  expect huddle_labels(tab) == ["5 people: Cat", "4 people: Fish or Rabbit", "3 people: Dog"]
+  expect meter(tab) == "6.0%" and tab.is_focused("Cat")
+}
+
+test "a tile keeps the focus when it moves to its new group" {
+  tab = open_editor(["Pet"])
+  tab.press_in("Dog", "enter")
+  tab.press_in("Turtle", "enter")
+  expect tab.is_focused("Turtle")
+}
+
+// 50 pairs differ in their pets and 48 in their neighborhoods, and this hides 3.
+test "each fact shows its own loss, and the meter shows the whole" {
+  tab = open_editor(["Neighborhood", "Pet"])
+  press_all(tab, ["Rabbit", "Dog"])
+  expect tab.texts(css(".fact-card h3 small")) == ["0.0% lost", "6.0% lost"]
+  expect meter(tab) == "3.1%"
+  expect tab.attribute("Station", "data-tip") == "6 people, 3 short of company"
+  expect (tab.attribute(css("[aria-label=Station] .exposed"), "style") else "").contains("50%")
+}
+
+test "a pick that's interrupted combines nothing" {
+  tab = open_editor(["Pet", "Hobby"])
+  press_all(tab, ["Parrot", "Turtle", "Cat"])
+  match each(0..5) {
+    0 => tab.click("Cat")
+    1 => tab.click("Soccer")
+    2 => tab.click("Undo")
+    3 => tab.press("escape")
+    else => press_all(tab, ["Blur", "Your turn"])
+  }
+
+  tab.click("Dog")
+  expect meter(tab) == "0.0%" and tab.texts(css(".tile [aria-pressed=true] .emoji")) == ["🐶"]
+}
+
+test "age bands can be widened, cut and joined" {
+  tab = open_editor(["Age"])
+  press_all(tab, ["Widen all bands", "Widen all bands"])
+  expect huddle_labels(tab)
+    == ["5 people: 50–59", "3 people: 30–39", "2 people: 20–29", "2 people: 40–49"]
+
+  press_all(tab, ["Join 30 to the band before", "Join 50 to the band before", "Start a band at 52"])
+  expect huddle_labels(tab) == ["5 people: 20–39", "4 people: 40–51", "3 people: 52–59"]
+
+  // That hides 10 + 6 + 3 of the 66 differences.
+  expect meter(tab) == "28.8%"
+
+  press_all(tab, ["Widen all bands", "Widen all bands"])
+  expect huddle_labels(tab) == ["12 people: Any age"] and tab.is_disabled("Widen all bands")
+}
+
+test "every change can be undone, even starting over" {
+  tab = open_editor(["Pet"])
+  expect tab.is_disabled("Undo") and tab.is_disabled("Start over")
+  press_all(tab, ["Cat", "Rabbit", "Start from the page's blur", "Start over"])
+  expect count_huddles(tab) == 4 and count_hiding(tab) == 1
+  tab.click("Undo")
+  expect meter(tab) == "6.0%"
+  tab.click("Undo")
+  expect meter(tab) == "10.0%"
+  tab.click("Redo")
+  expect meter(tab) == "6.0%"
+}
+
+test "a student's blur stays out of the other chapters, and is there when they come back" {
+  tab = open_editor(["Pet"])
+  press_all(tab, ["Cat", "Rabbit", each("Reveal", "Blur")])
+  expect count_hiding(tab) == 1
+  tab.click("Your turn")
+  expect meter(tab) == "10.0%"
+}
