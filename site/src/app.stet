@@ -5,6 +5,7 @@ import ./controls { Controls }
 import ./crowd { Looks }
 import ./face { Face }
 import ./meter { Meter }
+import ./playback
 import ./stage { Stage }
 
 const config = site.Config { base: "./" }
@@ -19,7 +20,12 @@ view Page() {
           <p>{chapters.said.detail}</p>
         </div>
         <Stage outcome={chapters.outcome}/>
-        if chapters.current != :revealing { <Meter lost={chapters.outcome.lost}/> }
+        if chapters.current != :revealing {
+          <Meter
+            lost={chapters.outcome.lost}
+            to_beat={if chapters.current == :by_hand { playback.answer.lost } else { none }}
+          />
+        }
       </section>
       <Controls/>
     </div>

@@ -7,9 +7,11 @@ import ./goal_picker { GoalPicker }
 import ./lesson
 import ./meter { FactCard }
 import ./playback
+import ./scoreboard { Scoreboard }
 
 pub view HandPanel() {
   <GoalPicker/>
+  <Scoreboard/>
   <Toolbar/>
   <div class="fact-cards" on.keydown.escape={attempt.drop_pick()}>
     <small>

@@ -11,6 +11,9 @@
     repeating-linear-gradient(90deg, #c93a50 0 34px, #e09f1a 34px 50px);
 }
 
+.mark { position: absolute; top: -4px; bottom: -4px; border-left: 2px solid var(--foreground) }
+.mark small { position: absolute; bottom: 100%; translate: -50%; color: var(--foreground); line-height: 1.2; white-space: nowrap }
+
 .fact-card { padding: 0.45rem 0.65rem 0.6rem; border: 1px solid var(--border); border-radius: 14px; background: var(--card) }
 .fact-card h3 { display: flex; justify-content: space-between; align-items: baseline; margin: 0 0 0.35rem; color: var(--fact-ink); font-size: 1rem }
 .fact-card h3 small { color: var(--muted-foreground); font-weight: 400 }

@@ -5,11 +5,14 @@ import ./huddles { Lens }
 import ./puzzle { Outcome }
 
 // It's drawn as a scarf that grows longer as more is covered up.
-pub view Meter(lost: Share) {
+pub view Meter(lost: Share, to_beat: Share? = none) {
   <div class="meter">
     <span id="meter-label">"Detail lost"</span>
     <div class="track" role="meter" aria-labelledby="meter-label" aria-valuenow={F64(lost) / 10.0}>
       <div class="scarf" style.width="{F64(lost) / 10.0}%"></div>
+      if to_beat is some(mark) {
+        <div class="mark" style.left="{F64(mark) / 10.0}%"><small>"the page"</small></div>
+      }
     </div>
     <strong>{percent(lost)}</strong>
   </div>

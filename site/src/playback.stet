@@ -8,6 +8,7 @@ type Position = step(Int) | end
 var position = Position.step(0)
 
 pub live plan = planner.plan(lesson.puzzle)
+pub live answer = lesson.puzzle.outcome(@plan.answer())
 pub live last_step = @plan.moves.size
 pub live step = if @position is :step(number) { min(number, @last_step) } else { @last_step }
 pub live shown = @plan.blurs[@step]

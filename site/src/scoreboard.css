@@ -1,0 +1,14 @@
+.scoreboard {
+  display: grid;
+  grid-template-columns: auto 1fr auto;
+  align-items: center;
+  gap: 0.4rem;
+  padding: 0.5rem 0.6rem;
+  border: 1.5px dashed #c9982a;
+  border-radius: 12px;
+  background: light-dark(#fff6d9, #3b3220);
+  font-size: 0.92rem;
+}
+
+.is-ahead { border-style: solid; background: light-dark(#ffdf7e, #634e14) }
+button { font-size: inherit }

@@ -1,0 +1,46 @@
+// Compares the student's best blur with the page's.
+import icons { Icon }
+import ./attempt
+import ./detail { Share, percent }
+import ./playback
+import ./scores { Scores }
+
+var bests = Scores()
+
+pub live best = @bests.best_beside(attempt.outcome)
+
+fn standing(yours: Share?, pages: Share) -> Text {
+  if pages == 0 { return "No blurring is needed. Try larger huddles." }
+  lost = yours else return "The page lost {percent(pages)} of the detail. Can you lose less?"
+  if lost == pages {
+    return "You're level with the page, at {percent(lost)} lost."
+  }
+
+  if lost < pages {
+    return "You beat the page! {percent(lost)} lost, to its {percent(pages)}."
+  }
+
+  "Your best lost {percent(lost)}, to the page's {percent(pages)}."
+}
+
+pub view Scoreboard() {
+  task keep_score {
+    restart on attempt.outcome
+
+    @bests.note(attempt.outcome)
+  }
+
+  <div class="scoreboard" class.is-ahead={@best is some(best) and best.lost < playback.answer.lost}>
+    <Icon name={icons.trophy}/>
+    <span role="status">{standing(@best?.lost, playback.answer.lost)}</span>
+    if @best is some(best) and best.lens.blur != attempt.blurred {
+      <button
+        class="link"
+        aria-label="Restore my best"
+        on.click={attempt.replace_with(best.lens.blur)}
+      >
+        "Restore"
+      </button>
+    }
+  </div>
+}

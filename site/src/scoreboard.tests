@@ -1,0 +1,52 @@
+import test_tabs { BrowserTab, css }
+import ./reading { meter, open_twelve, press_all }
+
+with test_tabs
+
+fn scoreboard(tab: BrowserTab) -> Text { tab.texts(css(".scoreboard [role=status]")).join("") }
+
+// The page's bands of 20 years hold 5 and 7 people, which hides 31 of the 66 differences.
+const challenge = "The page lost 47.0% of the detail. Can you lose less?"
+const victory = "You beat the page! 28.8% lost, to its 47.0%."
+
+fn beat_the_page() -> BrowserTab {
+  tab = open_twelve(["Age"])
+  press_all(tab, ["Your turn", "Start from the page's blur", "Start a band at 52"])
+  tab
+}
+
+test "the score improves only with a blur that gives everyone company" {
+  tab = open_twelve(["Age"])
+  press_all(tab, ["Your turn", "Widen all bands", "Widen all bands"])
+  expect meter(tab) == "22.8%" and scoreboard(tab) == challenge
+  expect (tab.attribute(css(".mark"), "style") else "").contains("47%")
+
+  press_all(tab, ["Join 40 to the band before", "Join 50 to the band before", "Widen all bands"])
+  expect scoreboard(tab) == "Your best lost 100.0%, to the page's 47.0%."
+  tab.click("Start a band at 40")
+  expect scoreboard(tab) == "You're level with the page, at 47.0% lost."
+  tab.click("Start a band at 52")
+  expect scoreboard(tab) == victory
+}
+
+test "the best blur outlasts worse ones, and can be restored" {
+  tab = beat_the_page()
+  tab.click(each("Start over", "Widen all bands"))
+  expect scoreboard(tab) == victory
+  tab.click("Restore my best")
+  expect meter(tab) == "28.8%" and not tab.is_visible("Restore my best")
+}
+
+test "a score counts only for the size that it was set at" {
+  tab = beat_the_page()
+  tab.click("At least 4")
+  expect scoreboard(tab) == challenge
+  press_all(tab, ["Start over", "At least 3"])
+  expect scoreboard(tab) == victory
+}
+
+test "a score doesn't carry over to other facts or another crowd" {
+  tab = beat_the_page()
+  press_all(tab, ["Start over", "Reveal", each("Pet", "New crowd"), "Your turn"])
+  expect scoreboard(tab).ends_with("Can you lose less?")
+}
