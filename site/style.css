@@ -8,9 +8,13 @@
   --radius: 10px;
   --paper: light-dark(#f8f1e6, #1d1917);
   --secondary: light-dark(#eee3d1, #3a3330);
+  --input: light-dark(#7d746a, #9a918a);
   --floor: light-dark(#fffdf8, #2a2523);
   --alarm: light-dark(#b02a42, #ff9aa6);
   --cheer: light-dark(#226b43, #8fdcab);
+  --cheer-tint: light-dark(#e2f1dc, #2a4032);
+  --gold: light-dark(#ffdf7e, #634e14);
+  --gold-tint: light-dark(#fff6d9, #3b3220);
 }
 
 body { background: var(--paper) }
@@ -67,7 +71,7 @@ main { padding: 1rem 1.5rem }
   display: flex;
   flex-direction: column;
   height: calc(100dvh - 2rem);
-  min-height: 480px;
+  min-height: 290px;
   padding: 0.5rem;
   border: 1px solid var(--border);
   border-radius: 22px;
@@ -79,13 +83,24 @@ main { padding: 1rem 1.5rem }
 .verdict h2 { margin: 0; font-family: var(--font-heading); font-size: 2rem; line-height: 1.2 }
 .verdict p { margin: 0.15rem 0 0; font-size: 1rem }
 .verdict.is-alarmed h2 { color: var(--alarm) }
-.verdict.is-success { background: light-dark(#e2f1dc, #2a4032) }
+.verdict.is-success { background: var(--cheer-tint) }
 .verdict.is-success h2 { color: var(--cheer) }
 
+/* On a phone, the crowd stays in the top half while the controls scroll under it. */
 @media (width < 900px) {
+  html { scroll-padding-top: 52svh }
   main { padding: 0.75rem }
-  .classroom { grid-template: "masthead" "scene" "controls" / minmax(0, 1fr) }
-  .scene { position: relative; top: 0; height: auto; min-height: 0; padding: 0.25rem }
-  .verdict h2 { font-size: 1.4rem }
-  .verdict p { font-size: 0.9rem }
+  .classroom { display: flex; flex-direction: column }
+  .masthead h1 { font-size: 1.6rem }
+  .masthead svg { width: 38px }
+  .scene { top: 0; z-index: 2; height: 50svh; padding: 0.25rem; box-shadow: 0 0 0 0.6rem var(--paper) }
+  .verdict { padding: 0.35rem 0.5rem; border-radius: 18px }
+  .verdict h2 { font-size: 1.2rem }
+  .verdict p { font-size: 0.85rem; line-height: 1.25 }
+  .controls [role="tab"] { gap: 0.2rem; font-size: 0.9rem }
+}
+
+@media (width < 900px) and (height < 560px) {
+  html { scroll-padding-top: 0 }
+  .scene { position: relative }
 }

@@ -33,3 +33,16 @@ test "a new crowd has other people, with the same size and switches" {
   expect huddle_labels(tab) != earlier
   expect tab.count(css(".figure")) == 12 and tab.is_checked("Age")
 }
+
+test "on a phone, the page fits and the switches stay put as the crowd splits" {
+  set_time_limit(120s)
+  tab = open_tab("/")
+  tab.resize(360, 740)
+  scene = tab.bounding_box(css(".scene"))
+  for fact in ["Neighborhood", "Pet", "Hobby", "Age"] { tab.click(fact) }
+  for chapter in chapters.Chapter.all {
+    tab.click(chapter.title)
+    expect tab.bounding_box(css(".scene")).height == scene.height
+    expect not tab.overflows_horizontally(css("html"))
+  }
+}

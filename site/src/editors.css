@@ -36,14 +36,14 @@
 
 .scissors {
   position: absolute;
-  top: -9px;
-  right: -1px;
+  top: -11px;
+  right: 0;
   display: grid;
   place-items: center;
-  width: 22px;
-  height: 22px;
+  width: 20px;
+  height: 20px;
   min-height: 0;
-  border: 1px solid var(--fact-ink);
+  border: 1px solid var(--fact-tint);
   border-radius: 50%;
   background: var(--card);
   color: var(--fact-ink);

@@ -7,8 +7,8 @@ import ./wording
 const gap = 12.0
 const widest_extra_gap = 20.0
 const largest_scale = 2.4
-const smallest_scale = 0.7
-const most_huddles_with_words = 30
+const smallest_scale_for_words = 0.8
+const smallest_scale_for_tags = 0.6
 
 pub data Spot { huddle: Huddle, shape: Shape, top: Point }
 pub data Seat { person: Person, at: Point, huddle_size: Int }
@@ -16,19 +16,24 @@ pub data Seat { person: Person, at: Point, huddle_size: Int }
 // Spots and seats are in the huddles' own units, which `scale` turns into the floor's.
 pub data Floor { width: F64, height: F64, scale: F64, spots: List<Spot>, seats: List<Seat> }
 
-// If the huddles would be too small to read at this height, the floor grows taller.
 pub fn arrange(huddles: [Huddle], lens: Lens, width: F64, height: F64) -> Floor {
   by_size = huddles.sorted_by(huddle => (-huddle.size(), shared_values(huddle, lens)))
-  is_brief = huddles.size > most_huddles_with_words
-  shapes = by_size.map(huddle => shape(huddle.size(), wording.tags(huddle.first(), lens, is_brief)))
-
+  shapes = readable_shapes(by_size, lens, width, height)
   scale = fitting_scale(shapes, width, height)
-  rows = into_rows(shapes, width / scale)
-  depth = max(height / scale, total_height(rows))
-  tops = spread(rows, width / scale, depth)
+  tops = spread(into_rows(shapes, width / scale), width / scale, height / scale)
   spots =
     List.filled_by(tops.size, i => Spot { huddle: by_size[i], shape: shapes[i], top: tops[i] })
-  Floor { width, height: depth * scale, scale, seats: seats_in(spots), spots }
+  Floor { width, height, scale, seats: seats_in(spots), spots }
+}
+
+// Tags that would be too small to read lose their words, and then go altogether.
+fn readable_shapes(huddles: [Huddle], lens: Lens, width: F64, height: F64) -> List<Shape> {
+  for (is_brief, smallest) in [(false, smallest_scale_for_words), (true, smallest_scale_for_tags)] {
+    shapes = huddles.map(each => shape(each.size(), wording.tags(each.first(), lens, is_brief)))
+    if fitting_scale(shapes, width, height) >= smallest { return shapes }
+  }
+
+  huddles.map(each => shape(each.size(), []))
 }
 
 fn shared_values(huddle: Huddle, lens: Lens) -> List<Int> {
@@ -38,9 +43,7 @@ fn shared_values(huddle: Huddle, lens: Lens) -> List<Int> {
 fn fitting_scale(shapes: [Shape], width: F64, height: F64) -> F64 {
   widest = shapes.map(each => each.width).max() else 0.0
   var scale = min(largest_scale, width / (widest + gap))
-  while scale > smallest_scale and total_height(into_rows(shapes, width / scale)) > height / scale {
-    scale *= 0.97
-  }
+  while total_height(into_rows(shapes, width / scale)) > height / scale { scale *= 0.97 }
 
   scale
 }

@@ -28,7 +28,8 @@ test "everyone stands on their own huddle's rug, and no huddle overlaps another 
 ) {
   people = crowd.invent(number, size)
   lens = Lens { visible: Fact.all.filter(fact => switches[Int(fact)]), blur: blur_from(changes) }
-  floor = arrange(huddles.gather(people, lens), lens, if is_phone { 300.0 } else { 900.0 }, 500.0)
+  (width, height) = if is_phone { (300.0, 150.0) } else { (900.0, 500.0) }
+  floor = arrange(huddles.gather(people, lens), lens, width, height)
 
   expect floor.seats.map(seat => seat.person) == people
   for i, spot in floor.spots {

@@ -6,9 +6,9 @@
   padding: 0.5rem 0.6rem;
   border: 1.5px dashed #c9982a;
   border-radius: 12px;
-  background: light-dark(#fff6d9, #3b3220);
+  background: var(--gold-tint);
   font-size: 0.92rem;
 }
 
-.is-ahead { border-style: solid; background: light-dark(#ffdf7e, #634e14) }
+.is-ahead { border-style: solid; background: var(--gold) }
 button { font-size: inherit }

@@ -10,7 +10,10 @@ import ./wording
 // fit.
 const narrowest_two_columns = 900
 const width_around_floor = 490
-const height_around_floor = 215
+const height_around_floor = 205
+const narrow_width_around_floor = 34
+const narrow_height_around_floor = 110
+const smallest_side = 150
 
 var window_size = Window.size()
 
@@ -23,8 +26,13 @@ task follow_window {
 
 fn floor_size(window: (Int, Int)) -> (F64, F64) {
   (width, height) = window
-  if width < narrowest_two_columns { return (F64(max(width - 30, 300)), 340.0) }
-  (F64(width - width_around_floor), F64(max(height - height_around_floor, 340)))
+  (across, down) = if width < narrowest_two_columns {
+    (width - narrow_width_around_floor, height / 2 - narrow_height_around_floor)
+  } else {
+    (width - width_around_floor, height - height_around_floor)
+  }
+
+  (F64(max(across, smallest_side)), F64(max(down, smallest_side)))
 }
 
 pub view Stage(outcome: Outcome) {
