@@ -19,7 +19,10 @@ view Page() {
           <h2>{chapters.said.headline}</h2>
           <p>{chapters.said.detail}</p>
         </div>
-        <Stage outcome={chapters.outcome}/>
+        <Stage
+          outcome={chapters.outcome}
+          leak={if chapters.current == :leaking { chapters.leak } else { none }}
+        />
         if chapters.current != :revealing {
           <Meter
             lost={chapters.outcome.lost}

@@ -2,6 +2,7 @@
 import icons { Icon }
 import widgets/tabs
 import ./blur_panel { BlurPanel }
+import ./catch_panel { CatchPanel }
 import ./chapters { Chapter }
 import ./hand_panel { HandPanel }
 import ./lesson
@@ -24,6 +25,7 @@ pub view Controls() {
         _ if lesson.visible.is_empty() => <NoFacts/>
         :blurring => <BlurPanel outcome={chapters.outcome}/>
         :by_hand => <HandPanel/>
+        :leaking => <CatchPanel/>
       }
       if not lesson.visible.is_empty()
           and Chapter.all.get(Int(chapters.current) + 1) is some(next) {

@@ -31,6 +31,7 @@ pub data Person {
   hobby: CategoryValue,
   age: AgeValue,
   looks: Looks = Looks {},
+  likes_pineapple: Bool = false,  // This is their secret, and plays no part in the huddles.
 }
 
 pub fn Person.value(self, fact: Fact) -> Int {
@@ -64,6 +65,9 @@ const country_pet_odds = [9.0, 3.0, 1.0, 4.0, 0.5, 1.0]
 const younger_hobby_odds = [7.0, 6.0, 3.0, 2.0, 1.0, 1.0]
 const older_hobby_odds = [1.0, 2.0, 5.0, 4.0, 5.0, 3.0]
 
+// A taste for pineapple on pizza runs in some neighborhoods.
+const pineapple_chances = [0.4, 0.7, 0.9, 0.3, 0.15, 0.5]
+
 // A larger crowd with the same number begins with the same people.
 pub fn invent(number: CrowdNumber, size: CrowdSize) -> List<Person> {
   claim result.size == size
@@ -71,7 +75,11 @@ pub fn invent(number: CrowdNumber, size: CrowdSize) -> List<Person> {
   var rng = random.new(number)
   var names = all_names.words().list()
   rng.shuffle(edit names)
-  List.filled_by(size, id => invent_person(edit rng, id, names[id]))
+  List.filled_by(size, id => {
+    person = invent_person(edit rng, id, names[id])
+    var secret_rng = random.stream(number, id)
+    Person { ..person, likes_pineapple: secret_rng.chance(pineapple_chances[person.neighborhood]) }
+  })
 }
 
 fn invent_person(edit rng: Rng, id: Int, name: Str) -> Person {

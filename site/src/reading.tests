@@ -28,6 +28,8 @@ pub fn huddle_labels(tab: BrowserTab) -> List<Text> {
 //   Tariq   Pines    Cat     Baking    32  berry
 //   Yuki    Harbor   Cat     Soccer    33  berry
 //   Kofi    Meadow   Dog     Painting  51  moss
+//
+// Those who like pineapple on pizza are Yuki and everyone from the Station.
 pub fn open_twelve(facts: [Str]) -> BrowserTab {
   tab = open_tab("/")
   tab.type("People in the crowd", "12")

@@ -7,7 +7,14 @@ import ./scores { Scores }
 
 var bests = Scores()
 
-pub live best = @bests.best_beside(attempt.outcome)
+live best = @bests.best_beside(attempt.outcome)
+
+// The student's best, if it beats the page.
+pub live winner = if @best is some(best) and best.lost < playback.answer.lost {
+  @best
+} else {
+  none
+}
 
 fn standing(yours: Share?, pages: Share) -> Text {
   if pages == 0 { return "No blurring is needed. Try larger huddles." }
@@ -30,7 +37,7 @@ pub view Scoreboard() {
     @bests.note(attempt.outcome)
   }
 
-  <div class="scoreboard" class.is-ahead={@best is some(best) and best.lost < playback.answer.lost}>
+  <div class="scoreboard" class.is-ahead={@winner is not none}>
     <Icon name={icons.trophy}/>
     <span role="status">{standing(@best?.lost, playback.answer.lost)}</span>
     if @best is some(best) and best.lens.blur != attempt.blurred {

@@ -1,8 +1,10 @@
 // Draws the crowd in its huddles.
-import ./face { Face, mood_in }
+import ./crowd { Person }
+import ./face { Face, Mood, mood_in }
 import ./huddle_shape { PlacedTag, tag_height }
 import ./huddles { Lens }
 import ./layout { Seat, Spot }
+import ./leaks { Leak }
 import ./puzzle { Outcome }
 import ./wording
 
@@ -35,7 +37,9 @@ fn floor_size(window: (Int, Int)) -> (F64, F64) {
   (F64(max(across, smallest_side)), F64(max(down, smallest_side)))
 }
 
-pub view Stage(outcome: Outcome) {
+// With a leak, the people whom it gives away stand out, and the rest fade.
+pub view Stage(outcome: Outcome, leak: Leak?) {
+  live victims = leak?.victims(outcome.huddles) else []
   live size = floor_size(@window_size)
   live floor = layout.arrange(outcome.huddles, outcome.lens, @size.0, @size.1)
 
@@ -45,6 +49,11 @@ pub view Stage(outcome: Outcome) {
     role="group"
     aria-label="The crowd, in {outcome.huddles.size.with_noun("huddle", "huddles")}"
   >
+    // Plain opacity would let the rows show through each other.
+    <filter id="wash" color-interpolation-filters="sRGB">
+      <feFlood class="wash"/>
+      <feComposite in2="SourceGraphic" operator="atop"/>
+    </filter>
     <g transform="scale({@floor.scale})">
       // A rug that has changed gets a new key, so that it fades in under the arriving people.
       for spot in @floor.spots key "{spot.top.x} {spot.top.y} {spot.huddle.size()}" {
@@ -52,7 +61,14 @@ pub view Stage(outcome: Outcome) {
       }
     </g>
     for seat in @floor.seats key seat.person.id {
-      <Figure seat={seat} scale={@floor.scale} goal={outcome.goal}/>
+      is_victim = @victims.has(seat.person.id)
+      <Figure
+        seat={seat}
+        scale={@floor.scale}
+        mood={if is_victim { :uneasy } else { mood_in(seat.huddle_size, outcome.goal) }}
+        is_faded={not is_victim and not @victims.is_empty()}
+        pin={pin_for(seat.person, leak, is_victim)}
+      />
     }
   </svg>
 }
@@ -88,13 +104,24 @@ view TagLabel(placed: PlacedTag) {
   </g>
 }
 
-view Figure(seat: Seat, scale: F64, goal: Int) {
+fn pin_for(person: Person, leak: Leak?, is_victim: Bool) -> Text? {
+  match try leak {
+    :sweater => if is_victim { "🔍" } else { none }
+    :secret => if person.likes_pineapple { "🍍" } else { "🚫" }
+  }
+}
+
+view Figure(seat: Seat, scale: F64, mood: Mood, is_faded: Bool, pin: Text?) {
   <g
     class="figure"
+    filter={if is_faded { "url(#wash)" } else { "none" }}
     style.--turn={seat.person.id}
     style.transform="translate({seat.at.x * scale}px, {seat.at.y * scale}px) scale({scale})"
     data-tip={seat.person.name}
   >
-    <Face looks={seat.person.looks} mood={mood_in(seat.huddle_size, goal)}/>
+    <Face looks={seat.person.looks} mood={mood}/>
+    if pin is some(emoji) {
+      <g class="pin" transform="translate(13 -14)"><circle r="8"/><text y="3.5">{emoji}</text></g>
+    }
   </g>
 }

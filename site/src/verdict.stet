@@ -1,4 +1,5 @@
 // The headline over the crowd.
+import ./leaks { Leak }
 import ./puzzle { Outcome }
 import ./wording
 
@@ -58,4 +59,31 @@ fn describe_exposed(outcome: Outcome) -> Text {
   }
 
   "{parts.join(", and ")}."
+}
+
+// A leak that finds nobody is put down to luck, and never called a success.
+pub fn on_leaking(outcome: Outcome, leak: Leak) -> Verdict {
+  claim result.tone != :success
+
+  count = leak.victims(outcome.huddles).size
+  if count == 0 {
+    return Verdict {
+      tone: :calm,
+      headline: "This leak misses, this time",
+      detail: "That's luck, and no guarantee. Another clue or another secret could still get through.",
+    }
+  }
+
+  match leak {
+    :sweater => Verdict {
+      tone: :alarmed,
+      headline: "{count} of {outcome.people.size} can still be picked out",
+      detail: "Nobody else in their huddle has a sweater of that color.",
+    }
+    :secret => Verdict {
+      tone: :alarmed,
+      headline: "The secret is out for {count} of {outcome.people.size}",
+      detail: "Everyone in their huddle gave the same answer, 🍍 for yes or 🚫 for no.",
+    }
+  }
 }

@@ -1,0 +1,31 @@
+// The controls for the last chapter, which shows why company isn't anonymity.
+import ./chapters
+import ./goal_picker { GoalPicker }
+import ./leaks { Leak }
+import ./scoreboard
+
+pub view CatchPanel() {
+  <GoalPicker/>
+  <p>
+    if scoreboard.winner is none { "This is the page's blur. " } else { "This is your best blur. " }
+    "Every huddle is large enough, and here are two ways that it can still go wrong."
+  </p>
+  for leak in Leak.all {
+    <label class="leak">
+      <input
+        type="radio"
+        name="leak"
+        aria-label={leak.title}
+        checked={leak == chapters.leak}
+        on.change={chapters.show_leak(leak)}
+      />
+      <span><strong>{leak.title}</strong>{leak.story}</span>
+    </label>
+  }
+  <h3>"Talk it over"</h3>
+  <ul>
+    <li>"Would larger huddles close these leaks? What would that cost?"</li>
+    <li>"Whose facts were blurred the most, and is that fair?"</li>
+    <li>"Which three facts would pick you out of this room?"</li>
+  </ul>
+}

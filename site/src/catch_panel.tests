@@ -1,0 +1,40 @@
+import test_tabs { css }
+import ./reading { drawn_with, headline, meter, open_twelve, press_all }
+
+with test_tabs
+
+test "a sweater picks out those who have the only one of its color in their huddle" {
+  tab = open_twelve(["Pet"])
+  tab.click("The catch")
+  expect headline(tab) == "4 of 12 can still be picked out"
+  expect drawn_with(tab, ".pin") == "Vera Basil Lars Kofi" and tab.count(css("[filter*=wash]")) == 8
+}
+
+test "a huddle that agrees gives its secret away" {
+  tab = open_twelve(["Pet"])
+  press_all(tab, ["The catch", "A huddle shares a secret"])
+  expect headline(tab) == "The secret is out for 3 of 12"
+  expect drawn_with(tab, ".is-uneasy") == "Yara Camila Lars"
+  expect tab.texts(css(".pin")).join("") == "🍍🍍🍍🍍🚫🚫🚫🍍🍍🚫🍍🚫"
+}
+
+test "a shared no gives away as much as a shared yes" {
+  tab = open_twelve(["Neighborhood"])
+  press_all(tab, ["The catch", "A huddle shares a secret"])
+  expect headline(tab) == "The secret is out for 9 of 12"
+}
+
+test "a leak that finds nobody isn't called safe" {
+  tab = open_twelve(["Pet"])
+  press_all(tab, ["The catch", "A huddle shares a secret", "At least 4"])
+  expect headline(tab) == "This leak misses, this time"
+  expect tab.has_text(css(".verdict"), "no guarantee") and tab.count(css("[filter*=wash]")) == 0
+}
+
+test "a student who beat the page sees their own blur leak" {
+  tab = open_twelve(["Age"])
+  press_all(tab, ["Your turn", "Widen all bands", "The catch"])
+  expect meter(tab) == "47.0%" and tab.has_text(css(".panel"), "This is the page's blur.")
+  press_all(tab, ["Your turn", "Start from the page's blur", "Start a band at 52", "The catch"])
+  expect meter(tab) == "28.8%" and tab.has_text(css(".panel"), "This is your best blur.")
+}
