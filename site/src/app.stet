@@ -1,9 +1,11 @@
 import site
 import widgets/tooltips
+import ./appendix { Appendix }
 import ./chapters
 import ./controls { Controls }
 import ./crowd { Looks }
 import ./face { Face }
+import ./following { FollowedCard }
 import ./meter { Meter }
 import ./playback
 import ./stage { Stage }
@@ -14,24 +16,10 @@ view Page() {
   <main>
     <div class="classroom">
       <Masthead/>
-      <section class="scene" aria-label="The crowd">
-        <div class="verdict is-{chapters.said.tone.name}" role="status">
-          <h2>{chapters.said.headline}</h2>
-          <p>{chapters.said.detail}</p>
-        </div>
-        <Stage
-          outcome={chapters.outcome}
-          leak={if chapters.current == :leaking { chapters.leak } else { none }}
-        />
-        if chapters.current != :revealing {
-          <Meter
-            lost={chapters.outcome.lost}
-            to_beat={if chapters.current == :by_hand { playback.answer.lost } else { none }}
-          />
-        }
-      </section>
+      <Scene/>
       <Controls/>
     </div>
+    <Appendix/>
     <tooltips.Tooltips/>
   </main>
 }
@@ -46,4 +34,19 @@ view Masthead() {
       <p>"How ordinary facts give people away"</p>
     </hgroup>
   </header>
+}
+
+view Scene() {
+  live leak = if chapters.current == :leaking { some(chapters.leak) } else { none }
+  live to_beat = if chapters.current == :by_hand { some(playback.answer.lost) } else { none }
+
+  <section id="scene" class="scene" aria-label="The crowd">
+    <div class="verdict is-{chapters.said.tone.name}" role="status">
+      <h2>{chapters.said.headline}</h2>
+      <p>{chapters.said.detail}</p>
+    </div>
+    <Stage outcome={chapters.outcome} leak={@leak}/>
+    <FollowedCard outcome={chapters.outcome}/>
+    if chapters.current != :revealing { <Meter lost={chapters.outcome.lost} to_beat={@to_beat}/> }
+  </section>
 }

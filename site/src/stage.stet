@@ -1,6 +1,7 @@
 // Draws the crowd in its huddles.
 import ./crowd { Person }
 import ./face { Face, Mood, mood_in }
+import ./following
 import ./huddle_shape { PlacedTag, tag_height }
 import ./huddles { Lens }
 import ./layout { Seat, Spot }
@@ -70,6 +71,10 @@ pub view Stage(outcome: Outcome, leak: Leak?) {
         pin={pin_for(seat.person, leak, is_victim)}
       />
     }
+    // This comes last, so that nobody stands in front of it.
+    if following.followed is some(person) {
+      <NameFlag key={person.id} seat={@floor.seats[person.id]} scale={@floor.scale}/>
+    }
   </svg>
 }
 
@@ -118,10 +123,22 @@ view Figure(seat: Seat, scale: F64, mood: Mood, is_faded: Bool, pin: Text?) {
     style.--turn={seat.person.id}
     style.transform="translate({seat.at.x * scale}px, {seat.at.y * scale}px) scale({scale})"
     data-tip={seat.person.name}
+    on.click={following.toggle(seat.person)}
   >
     <Face looks={seat.person.looks} mood={mood}/>
     if pin is some(emoji) {
       <g class="pin" transform="translate(13 -14)"><circle r="8"/><text y="3.5">{emoji}</text></g>
     }
+  </g>
+}
+
+view NameFlag(seat: Seat, scale: F64) {
+  <g
+    class="name-flag"
+    style.--turn={seat.person.id}
+    style.transform="translate({seat.at.x * scale}px, {seat.at.y * scale}px) scale({scale})"
+  >
+    <path d="M0-17l-4-5h-17a8 8 0 0 1 0-16h42a8 8 0 0 1 0 16h-17Z"/>
+    <text y="-26">{seat.person.name}</text>
   </g>
 }

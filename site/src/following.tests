@@ -1,0 +1,36 @@
+import test_tabs { BrowserTab, css }
+import ./reading { open_twelve, press_all }
+
+with test_tabs
+
+fn card(tab: BrowserTab) -> List<Text> { tab.texts(css(".followed p > *")) }
+
+test "a followed person's card keeps up with the blur" {
+  tab = open_twelve(["Pet"])
+  tab.click(css(".figure[data-tip=Mateo]"))
+  expect card(tab)
+    == ["Mateo is alone", "Harbor → hidden", "Rabbit", "Bowling → hidden", "55 → hidden"]
+  expect tab.texts(css(".name-flag")) == ["Mateo"]
+
+  press_all(tab, ["Blur", "Skip to the end"])
+  expect card(tab)[..3] == ["Mateo is with 3 others", "Harbor → hidden", "Rabbit → Dog or Rabbit"]
+}
+
+test "following ends when it's asked to, or when the person leaves" {
+  tab = open_twelve([])
+  tab.click(css(".figure[data-tip=Mateo]"))
+  tab.click(each("Stop following", "New crowd", css(".figure[data-tip=Mateo]")))
+  expect card(tab).is_empty() and tab.count(css(".name-flag")) == 0
+}
+
+test "the records show just what's visible, as it's blurred" {
+  tab = open_twelve(["Age"])
+  press_all(tab, ["Blur", "Skip to the end", "Show the records"])
+  expect tab.texts(css("tbody td"))[..3] == ["Yara", "40–59", "7"]
+  expect tab.texts(css("tbody td"))[9..12] == ["Basil", "20–39", "5"]
+
+  press_all(tab, ["Reveal", "Hide the records", "Neighborhood", "Pet", "Hobby", "Show the records"])
+  expect tab.texts(css("tbody td"))[5..12] == ["1", "Vera", "Station", "Dog", "Baking", "59", "1"]
+  tab.click("Follow Vera")
+  expect card(tab) == ["Vera is alone", "Station", "Dog", "Baking", "59"]
+}
