@@ -6,8 +6,8 @@
   --font-heading: "Iowan Old Style", "Palatino Linotype", Palatino, Georgia, serif;
   --font-size: 15px;
   --radius: 10px;
-  --paper: light-dark(#f8f1e6, #1d1917);
-  --secondary: light-dark(#eee3d1, #3a3330);
+  --paper: light-dark(#fbf5eb, #1d1917);
+  --secondary: light-dark(#f2e6d2, #322c29);
   --input: light-dark(#7d746a, #9a918a);
   --floor: light-dark(#fffdf8, #2a2523);
   --alarm: light-dark(#b02a42, #ff9aa6);

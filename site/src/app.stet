@@ -1,4 +1,5 @@
 import site
+import widgets/toasts
 import widgets/tooltips
 import ./appendix { Appendix }
 import ./chapters
@@ -20,6 +21,7 @@ view Page() {
       <Controls/>
     </div>
     <Appendix/>
+    <toasts.ToastList/>
     <tooltips.Tooltips/>
   </main>
 }

@@ -1,4 +1,4 @@
-import test_tabs { css, open_tab }
+import test_tabs { css, open_tab, wait }
 import ./reading { count_hiding, count_huddles, drawn_with, headline, huddle_labels, open_twelve }
 
 with test_tabs
@@ -45,4 +45,36 @@ test "on a phone, the page fits and the switches stay put as the crowd splits" {
     expect tab.bounding_box(css(".scene")).height == scene.height
     expect not tab.overflows_horizontally(css("html"))
   }
+}
+
+test "a reload, or the copied link, gives the same puzzle" {
+  tab = open_twelve(["Pet", "Age"])
+  for target in ["New crowd", "Blur", "At least 5", "Reveal", "Copy a link for the class"] {
+    tab.click(target)
+  }
+
+  shown = huddle_labels(tab)
+  link = tab.copied() else ""
+  expect link.starts_with("http")
+
+  student = open_tab("/?{link.cut('?').1 else ""}", browser: "student")
+  expect huddle_labels(student) == shown
+  student.click("Your turn")
+  expect student.attribute("At least 5", "aria-pressed") == "true"
+
+  wait(1s)
+  expect tab.is_focused("Copy a link for the class")
+  tab.reload()
+  expect huddle_labels(tab) == shown
+}
+
+test "a damaged link opens the usual crowd" {
+  expect headline(open_tab("/?lesson=1-5000-3-pet")) == "48 people, one cozy crowd"
+}
+
+test "pressing things at random breaks nothing" {
+  set_time_limit(120s)
+  tab = open_tab("/?lesson=3-16-3-neighborhood-pet-hobby-age")
+  tab.click(each("Reveal", "Blur", "Your turn"))
+  tab.run_random_steps(40)
 }

@@ -1,10 +1,13 @@
 // What's under the lesson: notes for the teacher, and the records.
 import icons { Icon }
+import storage
 import ./chapters
 import ./records { Records }
 
 pub view Appendix() {
-  var shows_records = false
+  // A reload scrolls back to where the reader was, so the records have to be there still.
+  live remembered = storage.slot("shows-records", false, area: :tab)
+  live shows_records = @remembered.value
 
   <div class="appendix">
     <div class="notes">
@@ -29,7 +32,7 @@ pub view Appendix() {
         <p>
           "They're all invented. Press a face to follow someone through the lesson. In real life they'd be rows in a table, published without the names."
         </p>
-        <button aria-expanded={@shows_records} on.click={@shows_records = not @shows_records}>
+        <button aria-expanded={@shows_records} on.click={@remembered.set(not @shows_records)}>
           <Icon name={icons.table_2}/>
           if @shows_records { "Hide the records" } else { "Show the records" }
         </button>

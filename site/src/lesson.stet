@@ -1,27 +1,46 @@
 // What the teacher has set up: the crowd, the facts that are switched on, and the huddle size.
-import ./crowd { CrowdNumber, CrowdSize, last_crowd_number }
+import browser
+import router
+import ./crowd { CrowdSize, last_crowd_number }
 import ./facts { Fact }
 import ./puzzle { Goal, Puzzle }
+import ./setup { Setup }
 
-pub var crowd_number: CrowdNumber = 1
-pub var crowd_size: CrowdSize = 48
-pub var visible: List<Fact> = []
-pub var goal: Goal = 3
+var chosen = Setup.read(router.query("lesson") else "") else Setup {}
 
+pub live crowd_number = @chosen.crowd_number
+pub live crowd_size = @chosen.crowd_size
+pub live visible = @chosen.visible
+pub live goal = @chosen.goal
 pub live people = crowd.invent(@crowd_number, @crowd_size)
 pub live puzzle = Puzzle { people: @people, visible: @visible, goal: @goal }
 
-pub fn set_visible(fact: Fact, is_on: Bool) {
-  @visible = Fact.all.filter(other => if other == fact { is_on } else { @visible.has(other) })
+task keep_in_address {
+  restart on @chosen
+
+  // Browsers limit how often the address may change, and a slider changes the setup very often.
+  await sleep(200ms)
+  router.replace("?lesson={@chosen.code()}")
 }
 
-pub fn show_every_fact() { @visible = Fact.all.list() }
+pub fn link() -> Text {
+  path = router.url.cut('#').0.cut('?').0
+  "{window.origin}{path}?lesson={@chosen.code()}"
+}
 
-pub fn set_goal(size: Goal) { @goal = size }
+pub fn set_visible(fact: Fact, is_on: Bool) {
+  @chosen.visible =
+    Fact.all.filter(other => if other == fact { is_on } else { @visible.has(other) })
+}
 
-pub fn set_crowd_size(size: CrowdSize) { @crowd_size = size }
+pub fn show_every_fact() { @chosen.visible = Fact.all.list() }
+
+pub fn set_goal(size: Goal) { @chosen.goal = size }
+
+pub fn set_crowd_size(size: CrowdSize) { @chosen.crowd_size = size }
 
 // Picks any crowd but the present one.
 pub fn new_crowd() {
-  @crowd_number = (@crowd_number + Random.below(last_crowd_number - 1)) % last_crowd_number + 1
+  skipped = Random.below(last_crowd_number - 1)
+  @chosen.crowd_number = (@crowd_number + skipped) % last_crowd_number + 1
 }

@@ -1,5 +1,6 @@
 // The controls for the first chapter: the crowd, and a switch for each fact.
 import icons { Icon }
+import widgets/toasts
 import ./crowd { largest_crowd, smallest_crowd }
 import ./facts { Fact }
 import ./lesson
@@ -24,7 +25,25 @@ pub view RevealPanel() {
       />
     </label>
     <button on.click={lesson.new_crowd()}><Icon name={icons.dices}/>"New crowd"</button>
+    <button
+      class="icon"
+      aria-label="Copy a link for the class"
+      data-tip="Copy a link for the class"
+      on.click={copy_link()}
+    >
+      <Icon name={icons.link}/>
+    </button>
   </div>
+}
+
+action copy_link() {
+  skip if running
+
+  if await Clipboard.write(lesson.link()) {
+    toasts.show("Link copied. It opens this crowd, with these facts switched on.")
+  } else {
+    toasts.show("This browser wouldn't copy it. The link is in the address bar.", kind: :warning)
+  }
 }
 
 fn sample_of(fact: Fact) -> Text {

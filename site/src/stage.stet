@@ -116,9 +116,11 @@ fn pin_for(person: Person, leak: Leak?, is_victim: Bool) -> Text? {
   }
 }
 
+// A keyboard or a screen reader follows people from the records, in place of 96 more stops here.
 view Figure(seat: Seat, scale: F64, mood: Mood, is_faded: Bool, pin: Text?) {
   <g
     class="figure"
+    role="presentation"
     filter={if is_faded { "url(#wash)" } else { "none" }}
     style.--turn={seat.person.id}
     style.transform="translate({seat.at.x * scale}px, {seat.at.y * scale}px) scale({scale})"
