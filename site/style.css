@@ -20,7 +20,10 @@
 body { background: var(--paper) }
 
 /* Each fact has one color, and each mood one rug, wherever they turn up. */
-.fact-neighborhood { --fact-ink: light-dark(#235596, #a9ccff); --fact-tint: light-dark(#dfebfb, #263b57) }
+.fact-neighborhood {
+  --fact-ink: light-dark(#235596, #a9ccff);
+  --fact-tint: light-dark(#dfebfb, #263b57);
+}
 .fact-pet { --fact-ink: light-dark(#87480a, #ffc98c); --fact-tint: light-dark(#fde7c8, #523818) }
 .fact-hobby { --fact-ink: light-dark(#70389a, #dfbaff); --fact-tint: light-dark(#efe2f9, #432f56) }
 .fact-age { --fact-ink: light-dark(#0d615d, #8fe3da); --fact-tint: light-dark(#d3efeb, #1c4644) }
@@ -58,7 +61,10 @@ main { padding: 1rem 1.5rem }
   line-height: 1.6;
 }
 
-.controls [role="tab"][aria-selected="true"]::before { background: var(--primary); color: var(--primary-foreground) }
+.controls [role="tab"][aria-selected="true"]::before {
+  background: var(--primary);
+  color: var(--primary-foreground);
+}
 
 .panel { display: flex; flex-direction: column; gap: 0.75rem; margin: 0; padding-top: 0.9rem }
 .panel > * { margin: 0 }
@@ -93,7 +99,13 @@ main { padding: 1rem 1.5rem }
   .classroom { display: flex; flex-direction: column }
   .masthead h1 { font-size: 1.6rem }
   .masthead svg { width: 38px }
-  .scene { top: 0; z-index: 2; height: 50svh; padding: 0.25rem; box-shadow: 0 0 0 0.6rem var(--paper) }
+  .scene {
+    top: 0;
+    z-index: 2;
+    height: 50svh;
+    padding: 0.25rem;
+    box-shadow: 0 0 0 0.6rem var(--paper);
+  }
   .verdict { padding: 0.35rem 0.5rem; border-radius: 18px }
   .verdict h2 { font-size: 1.2rem }
   .verdict p { font-size: 0.85rem; line-height: 1.25 }

@@ -39,7 +39,7 @@ pub view Appendix() {
       </section>
     </div>
     if @shows_records {
-      <div class="card"><Records outcome={chapters.outcome}/></div>
+      <div class="card stack"><Records outcome={chapters.outcome}/></div>
     }
   </div>
 }

@@ -10,8 +10,18 @@
   background: var(--fact-tint);
 }
 
-.starts { margin-left: 3px; border-left-width: 1px; border-top-left-radius: 9px; border-bottom-left-radius: 9px }
-.ends { margin-right: 3px; border-right-width: 1px; border-top-right-radius: 9px; border-bottom-right-radius: 9px }
+.starts {
+  margin-left: 3px;
+  border-left-width: 1px;
+  border-top-left-radius: 9px;
+  border-bottom-left-radius: 9px;
+}
+.ends {
+  margin-right: 3px;
+  border-right-width: 1px;
+  border-top-right-radius: 9px;
+  border-bottom-right-radius: 9px;
+}
 
 .value {
   display: flex;
@@ -54,9 +64,20 @@
 .census span { background: currentColor; opacity: 0.5 }
 .census .exposed { background: #e23d55; opacity: 1 }
 
-.age-help { display: flex; align-items: center; justify-content: space-between; gap: 0.75rem; margin-top: 0.4rem; line-height: 1.2 }
+.age-help {
+  display: flex;
+  align-items: center;
+  justify-content: space-between;
+  gap: 0.75rem;
+  margin-top: 0.4rem;
+  line-height: 1.2;
+}
 .age-help button { flex: none }
 
 @media (pointer: coarse) {
   .ages .value { padding-block: 8px }
+}
+
+@media (width < 440px) {
+  .categories .value { font-size: 10px }
 }

@@ -15,8 +15,8 @@ pub view HandPanel() {
   <Toolbar/>
   <div class="fact-cards" on.keydown.escape={attempt.drop_pick()}>
     <small>
-      if lesson.visible.any(fact => fact != :age) { "Press two pictures to combine them. " }
-      "Red bars need company."
+      if lesson.visible.any(fact => fact != :age) { "Press two tiles to combine them. " }
+      "Red means too little company."
     </small>
     for fact in lesson.visible {
       <FactCard fact={fact} outcome={attempt.outcome}>

@@ -21,4 +21,9 @@
 .fact-switch strong { color: var(--fact-ink); font-size: 1.05rem }
 .fact-switch small { color: var(--foreground); font-size: 0.9rem }
 
-.crowd-controls { display: grid; grid-template-columns: 1fr auto auto; gap: 0.5rem; align-items: center }
+.crowd-controls {
+  display: grid;
+  grid-template-columns: 1fr auto auto;
+  gap: 0.5rem;
+  align-items: center;
+}

@@ -12,3 +12,8 @@
 
 .is-ahead { border-style: solid; background: var(--gold) }
 button { font-size: inherit }
+
+/* The tiles below mustn't move under a finger when the message changes. */
+@media (width < 440px) {
+  span { min-height: 2lh; align-content: center }
+}

@@ -16,15 +16,14 @@ pub live winner = if @best is some(best) and best.lost < playback.answer.lost {
   none
 }
 
+// This speaks of the student's best, since the blur that's showing may have failed.
 fn standing(yours: Share?, pages: Share) -> Text {
   if pages == 0 { return "No blurring is needed. Try larger huddles." }
   lost = yours else return "The page lost {percent(pages)} of the detail. Can you lose less?"
-  if lost == pages {
-    return "You're level with the page, at {percent(lost)} lost."
-  }
+  if lost == pages { return "Your best ties the page, at {percent(lost)} lost." }
 
   if lost < pages {
-    return "You beat the page! {percent(lost)} lost, to its {percent(pages)}."
+    return "Your best beats the page, {percent(lost)} to {percent(pages)}!"
   }
 
   "Your best lost {percent(lost)}, to the page's {percent(pages)}."

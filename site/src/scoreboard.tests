@@ -7,7 +7,7 @@ fn scoreboard(tab: BrowserTab) -> Text { tab.texts(css(".scoreboard [role=status
 
 // The page's bands of 20 years hold 5 and 7 people, which hides 31 of the 66 differences.
 const challenge = "The page lost 47.0% of the detail. Can you lose less?"
-const victory = "You beat the page! 28.8% lost, to its 47.0%."
+const victory = "Your best beats the page, 28.8% to 47.0%!"
 
 fn beat_the_page() -> BrowserTab {
   tab = open_twelve(["Age"])
@@ -24,7 +24,7 @@ test "the score improves only with a blur that gives everyone company" {
   press_all(tab, ["Join 40 to the band before", "Join 50 to the band before", "Widen all bands"])
   expect scoreboard(tab) == "Your best lost 100.0%, to the page's 47.0%."
   tab.click("Start a band at 40")
-  expect scoreboard(tab) == "You're level with the page, at 47.0% lost."
+  expect scoreboard(tab) == "Your best ties the page, at 47.0% lost."
   tab.click("Start a band at 52")
   expect scoreboard(tab) == victory
 }
