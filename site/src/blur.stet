@@ -48,6 +48,10 @@ pub spec fn Blur.covers(self, finer: Blur) -> Bool {
 pub fn Blur.after(self, move: Move) -> Blur {
   require move.is_legal()
   claim result.covers(self)
+  claim if move is :combine(fact, a, b) {
+    result.grouping(fact).together(a, b)
+      and every other: Fact { other == fact or result.grouping(other) == @grouping(other) }
+  }
 
   match move {
     :widen_ages =>

@@ -30,6 +30,7 @@ pub type Outcome {
 pub fn Puzzle.outcome(self, blurred: Blur) -> Outcome {
   claim result.people == @people and result.goal == @goal
   claim result.lens == Lens { visible: @visible, blur: blurred }
+  claim result.lost == detail.lost(@people, result.lens)
 
   lens = @lens(blurred)
   Outcome {
