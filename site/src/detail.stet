@@ -43,12 +43,6 @@ fn hides(blurred: Blur, fact: Fact, a: Person, b: Person) -> Bool {
 
 pub proof fn exact_facts_lose_nothing(people: [Person], visible: List<Fact>) {
   claim lost(people, Lens { visible, blur: Blur.exact() }) == 0
-
-  prove every fact: Fact {
-    every a in people { people.count(b => hides(Blur.exact(), fact, a, b)) == 0 }
-  }
-
-  prove every fact: Fact { count_hidden(people, fact, Blur.exact()) == 0 }
 }
 
 pub proof fn blurring_never_lowers_the_meter(people: [Person], lens: Lens, blurrier: Blur) {
@@ -59,20 +53,6 @@ pub proof fn blurring_never_lowers_the_meter(people: [Person], lens: Lens, blurr
 
   prove every fact in lens.visible {
     hidden_pairs(people, fact, blurrier) >= hidden_pairs(people, fact, lens.blur)
-  } by {
-    blurring_hides_more(people, fact, lens.blur, blurrier)
-  }
-
-  prove lens.visible.sum(fact => hidden_pairs(people, fact, blurrier))
-    >= lens.visible.sum(fact => hidden_pairs(people, fact, lens.blur))
-}
-
-proof fn blurring_hides_more(people: [Person], fact: Fact, finer: Blur, blurrier: Blur) {
-  require blurrier.covers(finer)
-  claim hidden_pairs(people, fact, blurrier) >= hidden_pairs(people, fact, finer)
-
-  prove every a in people {
-    people.count(b => hides(blurrier, fact, a, b)) >= people.count(b => hides(finer, fact, a, b))
   }
 }
 

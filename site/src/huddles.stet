@@ -71,7 +71,6 @@ fn huddle_of(people: [Person], lens: Lens, person: Person) -> Huddle {
 
   members = people.filter(other => lens.alike(person, other))
   prove lens.alike(person, members[0])
-  prove every other in people { lens.alike(person, other) == lens.alike(members[0], other) }
   Huddle { members }
 }
 

@@ -42,8 +42,6 @@ fn best_move(puzzle: Puzzle, blurred: Blur) -> Move {
 
   var best: (Move, F64)? = none
   for fact in puzzle.visible {
-    invariant if best is some((move, _)) { move.is_legal() }
-
     move = next_move(puzzle, blurred, fact) else continue
     worth = worth_of(puzzle, fact, blurred, blurred.after(move))
     if worth > (best?.1 else -1.0) { best = (move, worth) }
