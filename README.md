@@ -12,7 +12,7 @@ Press a face to follow someone. The records under the lesson show the crowd as a
 It's written in Stet, whose pages are experimental, and has only been tried in Chromium. These need Node 22.15 or later:
 
     stet run --watch    # serves the page, and prints its address
-    stet test           # runs the tests, two of which need Chromium
+    stet test           # runs the tests, a few of which need Chromium
     stet prove          # proves the claims
     stet release        # writes the site to site/dist
 

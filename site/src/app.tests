@@ -78,3 +78,16 @@ test "pressing things at random breaks nothing" {
   tab.click(each("Reveal", "Blur", "Your turn"))
   tab.run_random_steps(40)
 }
+
+test "in a real browser, each rug has its own huddle standing on it" {
+  set_time_limit(120s)
+  tab = open_tab("/?lesson=1-12-3")
+  tab.set_reduced_motion(true)
+  tab.click("Pet")
+  wait(2s)
+  figures = tab.bounding_boxes(css(".figure"))
+  ids = List.filled_by(figures.size, id => id)
+  standing = tab.bounding_boxes(css(".rug")).map(rug => ids.filter(id => figures[id].overlaps(rug)))
+  expected: List<List<Int>> = [[2, 3, 4, 9, 10], [1, 6, 11], [0, 7, 8], [5]]
+  expect standing == expected
+}

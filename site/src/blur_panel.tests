@@ -83,3 +83,13 @@ test "the page says so when there's nothing to blur" {
   expect tab.has_text(role(:tabpanel), "large enough already")
     and not tab.is_visible("Blur the facts")
 }
+
+test "the narration gives the width of the age bands" {
+  tab = open_twelve(["Age"])
+  tab.click("Blur")
+  for step, years in [5, 10, 20] {
+    tab.click("Step forward")
+    expect tab.texts(css(".narration"))
+      == ["Step {step + 1} of 3. Age bands widen to {years} years."]
+  }
+}

@@ -37,3 +37,9 @@ test "the largest crowd gets a plan for every goal" {
   expect puzzle.outcome(plan(puzzle).answer()).is_success()
   expect not puzzle.outcome(Blur.exact()).is_success()
 }
+
+// Cats with fish hides one difference, where the two neighborhoods together hide six.
+test "a cheap move comes before a costly one that helps little" {
+  expect moves([:neighborhood, :pet], 2)
+    == [Move.combine(:pet, 1, 2), Move.combine(:neighborhood, 1, 0)]
+}

@@ -25,8 +25,9 @@ test "the score improves only with a blur that gives everyone company" {
   expect scoreboard(tab) == "Your best lost 100.0%, to the page's 47.0%."
   tab.click("Start a band at 40")
   expect scoreboard(tab) == "Your best ties the page, at 47.0% lost."
+  expect not tab.is_visible(css(".is-ahead"))
   tab.click("Start a band at 52")
-  expect scoreboard(tab) == victory
+  expect scoreboard(tab) == victory and tab.is_visible(css(".is-ahead"))
 }
 
 test "the best blur outlasts worse ones, and can be restored" {
