@@ -25,12 +25,13 @@ The files are in site/src.
 - **The headline declares success only when every huddle has the chosen size,** and in the two blurring chapters it always does then. After a success, nobody's visible facts fit them alone (puzzle.stet, verdict.stet).
 - **Success always comes with the words "It doesn't guarantee anonymity."** A leak that misses is never called a success (verdict.stet).
 - **A plan that the page finishes gives every huddle the chosen size.** It starts from the exact facts, only ever blurs, and stops at its first success (planner.stet).
-- **The meter is the share of differences that blurring has hidden,** where two people who differ in one visible fact make one difference. It's rounded up to a tenth of a percent, is 0 for exact facts, and never falls as they're blurred (detail.stet).
+- **The meter reads 0 for exact facts, and never falls as they're blurred** (detail.stet).
 - **A student's best score is always from a success** with the same people, facts and size (scores.stet).
 
 ## What's only tested
 
 - That the page's plan always finishes, and which moves it picks.
+- The meter's exact figure, since its claim counts with the same helpers as its code. Two people who differ in one visible fact make one difference, and the figure is the share of those that blurring has hidden, rounded up to a tenth of a percent.
 - How wide the bands become, and that the best score is the lowest so far.
 - All that's drawn: that each chapter shows the right blur, that people stand on their own rug, that rugs don't overlap, that just those who are alone hide, and the labels, counts and records. Page tests read these back for twelve people, against answers that were worked out by hand.
 - Who the two leaks give away.
