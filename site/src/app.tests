@@ -1,5 +1,6 @@
 import test_tabs { css, open_tab, wait }
 import ./reading { count_hiding, count_huddles, drawn_with, headline, huddle_labels, open_twelve }
+import ./scene { Chapter }
 
 with test_tabs
 
@@ -40,7 +41,7 @@ test "on a phone, the page fits and the switches stay put as the crowd splits" {
   tab.resize(360, 740)
   scene = tab.bounding_box(css(".scene"))
   for fact in ["Neighborhood", "Pet", "Hobby", "Age"] { tab.click(fact) }
-  for chapter in chapters.Chapter.all {
+  for chapter in Chapter.all {
     tab.click(chapter.title)
     expect tab.bounding_box(css(".scene")).height == scene.height
     expect not tab.overflows_horizontally(css("html"))
@@ -90,4 +91,9 @@ test "in a real browser, each rug has its own huddle standing on it" {
   standing = tab.bounding_boxes(css(".rug")).map(rug => ids.filter(id => figures[id].overlaps(rug)))
   expected: List<List<Int>> = [[2, 3, 4, 9, 10], [1, 6, 11], [0, 7, 8], [5]]
   expect standing == expected
+}
+
+test "while the facts are revealed, any company will do, whatever size was chosen" {
+  tab = open_tab("/?lesson=1-12-8-pet")
+  expect drawn_with(tab, ".is-hiding") == "Mateo" and tab.count(css(".face.is-content")) == 11
 }

@@ -1,35 +1,32 @@
-// The lesson's chapters, and what the crowd looks like in each.
+// Which chapter is open, and which blur it shows.
 import ./attempt
 import ./blur { Blur }
 import ./leaks { Leak }
 import ./lesson
 import ./playback
-import ./puzzle { Puzzle, smallest_goal }
+import ./scene { Chapter }
 import ./scoreboard
-import ./verdict
-
-pub table Chapter | title: Str  | invitation: Str {
-  revealing       | "Reveal"    | "Reveal the facts"
-  blurring        | "Blur"      | "Next: blur the facts"
-  by_hand         | "Your turn" | "Next: try it by hand"
-  leaking         | "The catch" | "Next: find the catch"
-}
 
 pub var current = Chapter.revealing
 pub var leak = Leak.sweater
 
-pub live outcome = match @current {
-  // No size has been chosen yet, so anyone with company is content.
-  :revealing => Puzzle { ..lesson.puzzle, goal: smallest_goal }.outcome(Blur.exact())
-  :blurring => lesson.puzzle.outcome(playback.shown)
-  :by_hand => attempt.outcome
-  :leaking => scoreboard.winner else playback.answer
+live blurred = match @current {
+  :revealing => Blur.exact()
+  :blurring => playback.shown
+  :by_hand => attempt.blurred
+  :leaking => (scoreboard.winner else playback.answer).lens.blur
 }
 
-pub live said = match @current {
-  :revealing => verdict.on_revealing(@outcome)
-  :blurring | :by_hand => verdict.on_blurring(@outcome)
-  :leaking => verdict.on_leaking(@outcome, @leak)
+pub live outcome = @current.outcome(lesson.puzzle, @blurred)
+pub live said = @current.judge(@outcome, @leak)
+
+// No proof can follow a live value, so these are tried after each event of every page test.
+tested claim @outcome.people == lesson.people and @outcome.lens.visible == lesson.visible
+tested claim if @current != :revealing { @outcome.goal == lesson.goal }
+tested claim if @current == :by_hand { @outcome == attempt.outcome }
+
+tested claim if @said.tone == :success {
+  every huddle in @outcome.huddles { huddle.size() >= lesson.goal }
 }
 
 pub fn show_leak(chosen: Leak) { @leak = chosen }

@@ -3,10 +3,11 @@ import icons { Icon }
 import widgets/tabs
 import ./blur_panel { BlurPanel }
 import ./catch_panel { CatchPanel }
-import ./chapters { Chapter }
+import ./chapters
 import ./hand_panel { HandPanel }
 import ./lesson
 import ./reveal_panel { RevealPanel }
+import ./scene { Chapter }
 
 pub view Controls() {
   <section class="controls" aria-label="Controls">

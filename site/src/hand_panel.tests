@@ -1,5 +1,7 @@
 import test_tabs { BrowserTab, css }
-import ./reading { count_hiding, count_huddles, huddle_labels, meter, open_twelve, press_all }
+import ./reading {
+  count_hiding, count_huddles, headline, huddle_labels, meter, open_twelve, press_all,
+}
 
 with test_tabs
 
@@ -89,4 +91,20 @@ test "a student's blur stays out of the other chapters, and is there when they c
   expect count_hiding(tab) == 1
   tab.click("Your turn")
   expect meter(tab) == "10.0%"
+}
+
+// Bands of ten years hold 2, 3, 2 and 5 people, and bands of twenty hold 5 and 7.
+test "a student's blur is judged by the size that's chosen" {
+  tab = open_editor(["Age"])
+  press_all(tab, ["Widen all bands", "Widen all bands"])
+  expect headline(tab) == "4 of 12 still need more company"
+  tab.click("At least 2")
+  expect headline(tab) == "Everyone has company, 2 or more to a huddle"
+
+  press_all(tab, ["Widen all bands", "At least 5"])
+  expect headline(tab) == "Everyone has company, 5 or more to a huddle"
+  tab.click("At least 6")
+  expect headline(tab) == "5 of 12 still need more company"
+  tab.click("At least 8")
+  expect headline(tab) == "12 of 12 still need more company"
 }

@@ -1,0 +1,52 @@
+// The lesson's chapters, and how each one judges the blur that it shows.
+import ./blur { Blur }
+import ./huddles { gather }
+import ./leaks { Leak }
+import ./puzzle { Outcome, Puzzle, smallest_goal }
+import ./verdict { Verdict }
+
+pub table Chapter | title: Str  | invitation: Str {
+  revealing       | "Reveal"    | "Reveal the facts"
+  blurring        | "Blur"      | "Next: blur the facts"
+  by_hand         | "Your turn" | "Next: try it by hand"
+  leaking         | "The catch" | "Next: find the catch"
+}
+
+pub fn Chapter.outcome(self, chosen: Puzzle, blurred: Blur) -> Outcome {
+  claim result.people == chosen.people
+  claim result.lens.visible == chosen.visible and result.lens.blur == blurred
+  claim result.goal == if self == :revealing { 2 } else { chosen.goal }
+
+  // No size has been chosen yet, so anyone with company is content.
+  if self == :revealing {
+    return Puzzle { ..chosen, goal: smallest_goal }.outcome(blurred)
+  }
+
+  chosen.outcome(blurred)
+}
+
+pub fn Chapter.judge(self, outcome: Outcome, leak: Leak) -> Verdict {
+  match self {
+    :revealing => verdict.on_revealing(outcome)
+    :blurring | :by_hand => verdict.on_blurring(outcome)
+    :leaking => verdict.on_leaking(outcome, leak)
+  }
+}
+
+// This goes all the way from what the teacher chose to what the headline says.
+pub proof fn success_is_judged_by_the_chosen_size(
+  chapter: Chapter,
+  chosen: Puzzle,
+  blurred: Blur,
+  leak: Leak,
+) {
+  spec is_met = every huddle in gather(chosen.people, chosen.lens(blurred)) {
+    huddle.size() >= chosen.goal
+  }
+
+  claim if chapter.outcome(chosen, blurred) returns shown {
+    if chapter.judge(shown, leak) returns said {
+      (said.tone == :success) == (is_met and chapter is :blurring | :by_hand)
+    }
+  }
+}
