@@ -74,14 +74,42 @@ fn huddle_of(people: [Person], lens: Lens, person: Person) -> Huddle {
   Huddle { members }
 }
 
+// Counting people in one huddle after another gives the same total as counting them in the crowd.
+pub proof fn count_huddle_by_huddle(people: [Person], lens: Lens, counts: fn(Person) -> Bool) {
+  claim gather(people, lens).sum(huddle => huddle.members.count(counts)) == people.count(counts)
+
+  huddles = gather(people, lens)
+  prove every person in people {
+    huddles.count(huddle => lens.alike(huddle.first(), person)) == 1
+  }
+
+  sum_by_rows_or_columns(
+    huddles,
+    people,
+    (huddle, person) => Int(lens.alike(huddle.first(), person) and counts(person)),
+    huddle => huddle.members.count(counts),
+    person => Int(counts(person)),
+  )
+}
+
+pub spec fn members_of_small_huddles(huddles: [Huddle], goal: Int) -> Int {
+  huddles.sum(huddle => if huddle.members.size < goal { huddle.members.size } else { 0 })
+}
+
 // Returns how many people are in a huddle of fewer than `goal`.
 pub fn count_exposed(people: [Person], lens: Lens, goal: Int) -> Int {
   claim (result == 0) == every huddle in gather(people, lens) { huddle.size() >= goal }
+  claim result == members_of_small_huddles(gather(people, lens), goal)
 
+  proof count_huddle_by_huddle(
+    people,
+    lens,
+    person => count_lookalikes(people, lens, person) < goal,
+  )
+  proof lookalikes_are_the_huddle(people, lens)
   prove every huddle in gather(people, lens) {
-    every person in huddle.members { count_lookalikes(people, lens, person) == huddle.size() }
-  } by {
-    lookalikes_have_equal_company(people, lens, huddle.first(), person)
+    huddle.members.count(person => count_lookalikes(people, lens, person) < goal)
+      == if huddle.size() < goal { huddle.size() } else { 0 }
   }
 
   people.count(person => count_lookalikes(people, lens, person) < goal)
@@ -90,6 +118,17 @@ pub fn count_exposed(people: [Person], lens: Lens, goal: Int) -> Int {
 // The count includes the person themselves.
 pub fn count_lookalikes(people: [Person], lens: Lens, person: Person) -> Int {
   people.count(other => lens.alike(person, other))
+}
+
+// The records and a followed person's card count lookalikes, where the floor draws huddles.
+pub proof fn lookalikes_are_the_huddle(people: [Person], lens: Lens) {
+  claim every huddle in gather(people, lens) {
+    every person in huddle.members {
+      count_lookalikes(people, lens, person) == huddle.members.size
+    }
+  } by {
+    lookalikes_have_equal_company(people, lens, huddle.first(), person)
+  }
 }
 
 proof fn lookalikes_have_equal_company(people: [Person], lens: Lens, a: Person, b: Person) {

@@ -3,7 +3,7 @@ import ./blur { Blur }
 import ./crowd { Person }
 import ./detail { Share }
 import ./facts { Fact }
-import ./huddles { Huddle, Lens, count_exposed, gather }
+import ./huddles { Huddle, Lens, count_exposed, gather, members_of_small_huddles }
 
 pub const smallest_goal = 2
 pub const largest_goal = 8
@@ -26,6 +26,7 @@ pub type Outcome {
 }
   claim @huddles == gather(@people, @lens)
   claim (@exposed == 0) == every huddle in @huddles { huddle.size() >= @goal }
+  claim @exposed == members_of_small_huddles(@huddles, @goal)
 
 pub fn Puzzle.outcome(self, blurred: Blur) -> Outcome {
   claim result.people == @people and result.goal == @goal
@@ -55,4 +56,8 @@ pub fn Outcome.is_success(self) -> Bool {
   @exposed == 0
 }
 
-pub fn Outcome.count_alone(self) -> Int { @huddles.count(huddle => huddle.size() == 1) }
+pub fn Outcome.count_alone(self) -> Int {
+  claim result == members_of_small_huddles(@huddles, 2)
+
+  @huddles.count(huddle => huddle.size() == 1)
+}

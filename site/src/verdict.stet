@@ -1,4 +1,5 @@
 // The headline over the crowd.
+import ./huddles { members_of_small_huddles }
 import ./leaks { Leak }
 import ./puzzle { Outcome }
 import ./wording
@@ -14,7 +15,11 @@ fn are(count: Int) -> Str {
 
 // While the facts are being revealed there's no goal yet, so this only says who's alone.
 pub fn on_revealing(outcome: Outcome) -> Verdict {
+  spec loners = outcome.huddles.count(huddle => huddle.members.size == 1)
   claim result.tone != :success
+  claim if loners > 0 and not outcome.lens.visible.is_empty() {
+    result.tone == :alarmed and result.headline.starts_with("{loners} of {outcome.people.size} ")
+  }
 
   total = outcome.people.size
   if outcome.lens.visible.is_empty() {
@@ -39,6 +44,11 @@ pub fn on_blurring(outcome: Outcome) -> Verdict {
     == every huddle in outcome.huddles { huddle.size() >= outcome.goal }
   claim if result.tone == :success { result.detail == caveat }
 
+  spec short = members_of_small_huddles(outcome.huddles, outcome.goal)
+  claim if result.tone != :success {
+    result.tone == :alarmed and result.headline.starts_with("{short} of {outcome.people.size} ")
+  }
+
   if outcome.is_success() {
     headline = "Everyone has company, {outcome.goal} or more to a huddle"
     return Verdict { tone: :success, headline, detail: caveat }
@@ -50,6 +60,16 @@ pub fn on_blurring(outcome: Outcome) -> Verdict {
 }
 
 fn describe_exposed(outcome: Outcome) -> Text {
+  spec loners = members_of_small_huddles(outcome.huddles, 2)
+  spec others = members_of_small_huddles(outcome.huddles, outcome.goal) - loners
+  claim if loners > 0 {
+    result.starts_with("{loners} {if loners == 1 { "is" } else { "are" }} alone")
+  }
+
+  claim if others > 0 {
+    result.ends_with("{others} are in huddles of fewer than {outcome.goal}.")
+  }
+
   alone = outcome.count_alone()
   uneasy = outcome.exposed - alone
   var parts = List<Text>()
