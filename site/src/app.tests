@@ -97,3 +97,11 @@ test "while the facts are revealed, any company will do, whatever size was chose
   tab = open_tab("/?lesson=1-12-8-pet")
   expect drawn_with(tab, ".is-hiding") == "Mateo" and tab.count(css(".face.is-content")) == 11
 }
+
+test "the notes disclaim anonymity in every chapter" {
+  tab = open_twelve(["Pet"])
+  for chapter in Chapter.all {
+    tab.click(chapter.title)
+    expect tab.has_text(css(".notes"), "Despite the name, it doesn't guarantee anonymity.")
+  }
+}

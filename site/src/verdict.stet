@@ -7,7 +7,23 @@ import ./wording
 const caveat = "That makes people harder to pick out. It doesn't guarantee anonymity."
 
 pub type Tone = calm | alarmed | success
-pub data Verdict { tone: Tone, headline: Text, detail: Text }
+
+// Only this file can make one, and each that it makes has to keep these rules.
+pub type Verdict { pub readonly tone: Tone, pub readonly headline: Text, pub readonly detail: Text }
+  claim if @tone == :success { @detail.ends_with("It doesn't guarantee anonymity.") }
+  claim not might_reassure(@headline)
+  claim if @detail.contains("nonym") {
+    @detail == "That makes people harder to pick out. It doesn't guarantee anonymity."
+  }
+
+// Each word is spelled so that a capital doesn't get it past.
+spec fn might_reassure(text: Str) -> Bool {
+  text.contains("nonym")
+    or text.contains("safe")
+    or text.contains("Safe")
+    or text.contains("rivate")
+    or text.contains("rotect")
+}
 
 fn are(count: Int) -> Str {
   if count == 1 { "is" } else { "are" }
@@ -17,8 +33,12 @@ fn are(count: Int) -> Str {
 pub fn on_revealing(outcome: Outcome) -> Verdict {
   spec loners = outcome.huddles.count(huddle => huddle.members.size == 1)
   claim result.tone != :success
-  claim if loners > 0 and not outcome.lens.visible.is_empty() {
-    result.tone == :alarmed and result.headline.starts_with("{loners} of {outcome.people.size} ")
+  claim if not outcome.lens.visible.is_empty() {
+    if loners == 0 {
+      result.headline == "Nobody is alone yet"
+    } else {
+      result.tone == :alarmed and result.headline.starts_with("{loners} of {outcome.people.size} ")
+    }
   }
 
   total = outcome.people.size
@@ -30,19 +50,24 @@ pub fn on_revealing(outcome: Outcome) -> Verdict {
     }
   }
 
-  facts = wording.list_of(outcome.lens.visible.map(fact => "{fact.name}"), "and")
-  detail = "Sorting by {facts} makes {outcome.huddles.size.with_noun("huddle", "huddles")}."
+  detail = describe_sorting(outcome)
   match outcome.count_alone() {
     0 => Verdict { tone: :calm, headline: "Nobody is alone yet", detail }
     alone => Verdict { tone: :alarmed, headline: "{alone} of {total} {are(alone)} alone", detail }
   }
 }
 
+fn describe_sorting(outcome: Outcome) -> Text {
+  claim not result.contains("nonym")
+
+  facts = wording.list_of(outcome.lens.visible.map(fact => "{fact.name}"), "and")
+  "Sorting by {facts} makes {outcome.huddles.size.with_noun("huddle", "huddles")}."
+}
+
 // This is the only place where success is declared, and it never is without the caveat.
 pub fn on_blurring(outcome: Outcome) -> Verdict {
   claim (result.tone == :success)
     == every huddle in outcome.huddles { huddle.size() >= outcome.goal }
-  claim if result.tone == :success { result.detail == caveat }
 
   spec short = members_of_small_huddles(outcome.huddles, outcome.goal)
   claim if result.tone != :success {
@@ -62,6 +87,7 @@ pub fn on_blurring(outcome: Outcome) -> Verdict {
 fn describe_exposed(outcome: Outcome) -> Text {
   spec loners = members_of_small_huddles(outcome.huddles, 2)
   spec others = members_of_small_huddles(outcome.huddles, outcome.goal) - loners
+  claim not result.contains("nonym")
   claim if loners > 0 {
     result.starts_with("{loners} {if loners == 1 { "is" } else { "are" }} alone")
   }
