@@ -24,3 +24,9 @@ test "nothing is lost when there were no differences to begin with" {
   expect meter([], Blur.exact()) == "0.0%"
   expect meter([:hobby], Blur.exact().after(:combine(:hobby, 0, 1))) == "0.0%"
 }
+
+test "every share is written as its percentage" {
+  for share in 0..=1000 {
+    expect percent(share) == "{(F64(share) / 10.0).to_fixed(1)}%"
+  }
+}
