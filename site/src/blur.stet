@@ -44,10 +44,23 @@ pub spec fn Blur.covers(self, finer: Blur) -> Bool {
   every fact: Fact { @grouping(fact).covers(finer.grouping(fact)) }
 }
 
+pub spec fn Blur.sharpness(self) -> Int {
+  @neighborhoods.sharpness() + @pets.sharpness() + @hobbies.sharpness() + @ages.sharpness()
+}
+
+// Whether the move would join any groups.
+pub spec fn Move.changes(self, blurred: Blur) -> Bool {
+  @is_legal() and match self {
+    :widen_ages => blurred.grouping(:age).groups().size > 1
+    :combine(fact, a, b) => not blurred.grouping(fact).together(a, b)
+  }
+}
+
 // Exact ages widen to bands of five years, and after that the bands pair up.
 pub fn Blur.after(self, move: Move) -> Blur {
   require move.is_legal()
   claim result.covers(self)
+  claim if move.changes(self) { result.sharpness() < @sharpness() }
   claim if move is :combine(fact, a, b) {
     result.grouping(fact).together(a, b)
       and every other: Fact { other == fact or result.grouping(other) == @grouping(other) }

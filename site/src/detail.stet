@@ -42,6 +42,7 @@ fn count_differences(people: [Person], fact: Fact) -> Int {
 
 pub fn count_hidden(people: [Person], fact: Fact, blurred: Blur) -> Int {
   claim result == 2 * hidden_pairs(people, fact, blurred)
+  claim result <= people.size * people.size
 
   proof both_sides_count_double(
     people,
@@ -87,5 +88,7 @@ pub proof fn blurring_never_lowers_the_meter(people: [Person], lens: Lens, blurr
 
   prove every fact in lens.visible {
     hidden_pairs(people, fact, blurrier) >= hidden_pairs(people, fact, lens.blur)
+  } by {
+    pairs.blurring_hides_no_fewer(people, fact, lens.blur, blurrier)
   }
 }

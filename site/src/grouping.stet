@@ -25,6 +25,11 @@ pub fn Grouping.group_of(self, value: Int) -> List<Int> {
 
 // Returns each group's leader, from the lowest.
 pub fn Grouping.groups(self) -> List<Int> {
+  claim every leader in @leaders { result.has(leader) }
+  claim every leader in result {
+    @leaders.get(leader) == leader and result.count_of(leader) == 1
+  }
+
   List.filled_by(@leaders.size, value => value).filter(value => @leaders[value] == value)
 }
 
@@ -44,10 +49,18 @@ pub spec fn Grouping.is_banded(self) -> Bool {
   }
 }
 
+// Joining two groups gives some values a lower leader, so this falls, and it can't fall forever.
+pub spec fn Grouping.sharpness(self) -> Int {
+  claim result >= 0
+
+  @leaders.sum()
+}
+
 // Makes one group of a's and b's, and leaves the others alone.
 pub fn Grouping.joined(self, a: Int, b: Int) -> Grouping {
   require 0 <= a < @leaders.size and 0 <= b < @leaders.size
   claim result.covers(self) and result.together(a, b)
+  claim if @together(a, b) { result == self } else { result.sharpness() < @sharpness() }
   claim every value, leader in @leaders {
     @together(value, a) or @together(value, b) or result.leaders[value] == leader
   }
@@ -62,11 +75,14 @@ pub fn Grouping.widened(self, count: Int) -> Grouping {
   require count >= 1
   claim result.covers(self)
   claim if @is_banded() { result.is_banded() }
+  claim if count > 1 and @groups().size > 1 { result.sharpness() < @sharpness() }
 
   var wider = copy self
   for place, leader in @groups() {
     invariant wider.covers(self)
     invariant if @is_banded() { wider.is_banded() }
+    invariant wider.sharpness() <= @sharpness()
+    invariant if count > 1 and place > 1 { wider.sharpness() < @sharpness() }
 
     if place % count != 0 { wider = wider.joined(leader - 1, leader) }
   }

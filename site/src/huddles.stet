@@ -165,3 +165,9 @@ pub proof fn blurring_never_exposes_anyone(
   claim count_lookalikes(people, Lens { ..lens, blur: lens.blur.after(move) }, person)
     >= count_lookalikes(people, lens, person)
 }
+
+// The same goes for a blur that's any number of moves further on.
+pub proof fn blurrier_keeps_company(people: [Person], lens: Lens, blurrier: Lens, person: Person) {
+  require blurrier.visible == lens.visible and blurrier.blur.covers(lens.blur)
+  claim count_lookalikes(people, blurrier, person) >= count_lookalikes(people, lens, person)
+}

@@ -55,3 +55,12 @@ pub proof fn both_sides_count_double(people: [Person], counts: fn(Person, Person
     prove earlier.count(b => counts(last, b)) == earlier.count(a => counts(a, last))
   }
 }
+
+pub proof fn blurring_hides_no_fewer(people: [Person], fact: Fact, blurred: Blur, blurrier: Blur) {
+  require blurrier.covers(blurred)
+  claim hidden_pairs(people, fact, blurrier) >= hidden_pairs(people, fact, blurred)
+
+  if people.size > 0 {
+    blurring_hides_no_fewer(people[..people.size - 1], fact, blurred, blurrier)
+  }
+}

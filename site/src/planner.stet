@@ -2,10 +2,12 @@
 // and then beat it: it only widens all the age bands at once, or combines a fact's two rarest
 // groups.
 import ./blur { Blur, Move }
+import ./crowd { largest_crowd }
 import ./detail
 import ./facts { Fact }
 import ./huddles { count_exposed, count_lookalikes, gather }
-import ./puzzle { Puzzle }
+import ./pairs
+import ./puzzle { Puzzle, largest_goal }
 
 // `blurs` has the exact facts first, and then what each move leaves.
 pub type Plan { pub readonly moves: List<Move>, pub readonly blurs: List<Blur> }
@@ -15,6 +17,9 @@ pub type Plan { pub readonly moves: List<Move>, pub readonly blurs: List<Blur> }
 pub fn Plan.answer(self) -> read Blur { @blurs[@moves.size] }
 
 pub fn plan(puzzle: Puzzle) -> Plan {
+  // Every puzzle gets an answer.
+  claim terminates
+  claim never panics
   claim every huddle in gather(puzzle.people, puzzle.lens(result.answer())) {
     huddle.size() >= puzzle.goal
   }
@@ -24,6 +29,8 @@ pub fn plan(puzzle: Puzzle) -> Plan {
 
   var moves = List<Move>(), blurs: List<Blur> = [Blur.exact()]
   while needs_more(puzzle, blurs[moves.size]) {
+    decreases blurs[moves.size].sharpness()
+
     move = best_move(puzzle, blurs[moves.size])
     blurs.push(blurs[moves.size].after(move))
     moves.push(move)
@@ -38,10 +45,17 @@ fn needs_more(puzzle: Puzzle, blurred: Blur) -> Bool {
 
 // Returns the move that buys the most company for the detail that it costs.
 fn best_move(puzzle: Puzzle, blurred: Blur) -> Move {
-  claim result.is_legal()
+  proved require needs_more(puzzle, blurred)
+  claim result.is_legal() and result.changes(blurred)
 
   var best: (Move, F64)? = none
-  for fact in puzzle.visible {
+  for at, fact in puzzle.visible {
+    invariant if best is some((chosen, _)) {
+      chosen.changes(blurred)
+    } else {
+      every earlier in puzzle.visible[..at] { is_blurred_away(puzzle, blurred, earlier) }
+    }
+
     move = next_move(puzzle, blurred, fact) else continue
     worth = worth_of(puzzle, fact, blurred, blurred.after(move))
     if worth > (best?.1 else -1.0) { best = (move, worth) }
@@ -50,25 +64,59 @@ fn best_move(puzzle: Puzzle, blurred: Blur) -> Move {
   best?.0 else panic("with every fact blurred away, the whole crowd is one large enough huddle")
 }
 
+spec fn is_blurred_away(puzzle: Puzzle, blurred: Blur, fact: Fact) -> Bool {
+  every a in puzzle.people {
+    every b in puzzle.people {
+      blurred.grouping(fact).together(a.value(fact), b.value(fact))
+    }
+  }
+}
+
 // Returns none if the fact has nothing left to blur.
 fn next_move(puzzle: Puzzle, blurred: Blur, fact: Fact) -> Move? {
+  claim if result is some(move) {
+    move.changes(blurred)
+  } else {
+    is_blurred_away(puzzle, blurred, fact)
+  }
+
   grouping = blurred.grouping(fact)
   held = puzzle.people.map(person => grouping.leaders[person.value(fact)])
   var groups = grouping.groups().filter(group => held.has(group))
+  prove every person in puzzle.people { groups.has(grouping.leaders[person.value(fact)]) }
   groups.sort_by(group => held.count(other => other == group))
+  prove every person in puzzle.people { groups.has(grouping.leaders[person.value(fact)]) }
   [rarest, next_rarest, ..] = groups else return none
+  prove groups.count_of(rarest) == 1
+  prove rarest != next_rarest
+  prove grouping.leaders[rarest] == rarest and grouping.leaders[next_rarest] == next_rarest
   if fact == :age { :widen_ages } else { :combine(fact, rarest, next_rarest) }
 }
 
 // Adding one avoids dividing by zero, and favors the cheapest move when none of them helps yet.
 fn worth_of(puzzle: Puzzle, fact: Fact, from: Blur, to: Blur) -> F64 {
+  proved require to.covers(from)
+  claim result >= 0.0
+
   gain = missing_company(puzzle, from) - missing_company(puzzle, to)
   cost =
     detail.count_hidden(puzzle.people, fact, to) - detail.count_hidden(puzzle.people, fact, from)
+  prove every person in puzzle.people {
+    count_lookalikes(puzzle.people, puzzle.lens(to), person)
+      >= count_lookalikes(puzzle.people, puzzle.lens(from), person)
+  } by {
+    huddles.blurrier_keeps_company(puzzle.people, puzzle.lens(from), puzzle.lens(to), person)
+  }
+
+  prove 0 <= gain <= largest_goal * largest_crowd
+  proof pairs.blurring_hides_no_fewer(puzzle.people, fact, from, to)
+  prove 0 <= cost <= largest_crowd * largest_crowd
   F64(gain + 1) / F64(cost + 1)
 }
 
 fn missing_company(puzzle: Puzzle, blurred: Blur) -> Int {
+  claim 0 <= result <= largest_goal * largest_crowd
+
   lens = puzzle.lens(blurred)
   puzzle.people.sum(person => max(0, puzzle.goal - count_lookalikes(puzzle.people, lens, person)))
 }

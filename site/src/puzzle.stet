@@ -1,6 +1,6 @@
 // The problem that the teacher sets, and how a blur fares at it.
 import ./blur { Blur }
-import ./crowd { Person }
+import ./crowd { CrowdSize, Person, largest_crowd }
 import ./detail { Share }
 import ./facts { Fact }
 import ./huddles { Huddle, Lens, count_exposed, gather, members_of_small_huddles }
@@ -11,7 +11,13 @@ pub const largest_goal = 8
 // How many people every huddle should have.
 pub type Goal = Int where smallest_goal <= it <= largest_goal
 
-pub data Puzzle { people: List<Person>, visible: List<Fact>, goal: Goal } where goal <= people.size
+pub data Puzzle { people: List<Person>, visible: List<Fact>, goal: Goal }
+  where goal <= people.size <= largest_crowd
+
+// Any crowd that the page can invent makes a puzzle with any size that it offers.
+claim every size: CrowdSize {
+  every goal: Goal { goal <= size <= largest_crowd }
+}
 
 pub fn Puzzle.lens(self, blurred: Blur) -> Lens { Lens { visible: @visible, blur: blurred } }
 
