@@ -72,6 +72,9 @@ const pineapple_chances = [0.4, 0.7, 0.9, 0.3, 0.15, 0.5]
 pub fn invent(number: CrowdNumber, size: CrowdSize) -> List<Person> {
   claim result.size == size
 
+  // The stage and the records find people by their ids.
+  claim every place, person in result { person.id == place }
+
   var rng = random.new(number)
   var names = all_names.words().list()
   rng.shuffle(edit names)

@@ -109,7 +109,16 @@ fn describe_exposed(outcome: Outcome) -> Text {
 
 // A leak that finds nobody is put down to luck, and never called a success.
 pub fn on_leaking(outcome: Outcome, leak: Leak) -> Verdict {
+  spec found = leak.count_given_away(outcome.huddles)
   claim result.tone != :success
+  claim (result.tone == :alarmed) == (found > 0)
+  claim if found == 0 {
+    result.detail.starts_with("That's luck, and no guarantee.")
+  } else if leak == :sweater {
+    result.headline.starts_with("{found} of {outcome.people.size} ")
+  } else {
+    result.headline.ends_with(" {found} of {outcome.people.size}")
+  }
 
   count = leak.victims(outcome.huddles).size
   if count == 0 {
