@@ -1,4 +1,4 @@
-import test_tabs { BrowserTab, css }
+import test_tabs { BrowserTab, css, open_tab }
 import ./reading { meter, open_twelve, press_all }
 
 with test_tabs
@@ -50,4 +50,16 @@ test "a score doesn't carry over to other facts or another crowd" {
   tab = beat_the_page()
   press_all(tab, ["Start over", "Reveal", each("Pet", "New crowd"), "Your turn"])
   expect scoreboard(tab).ends_with("Can you lose less?")
+}
+
+test "a blur that's showing is scored afresh when the size changes" {
+  tab = open_twelve(["Age"])
+  press_all(tab, ["Your turn", "Widen all bands", "Widen all bands", "At least 2"])
+  expect scoreboard(tab) == "Your best ties the page, at 22.8% lost."
+}
+
+test "there's no score to beat when the exact facts already give everyone company" {
+  tab = open_tab("/?lesson=1-48-3-neighborhood")
+  tab.click("Your turn")
+  expect scoreboard(tab) == "No blurring is needed. Try larger huddles."
 }
