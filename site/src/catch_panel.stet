@@ -6,10 +6,7 @@ import ./scoreboard
 
 pub view CatchPanel() {
   <GoalPicker/>
-  <p>
-    if scoreboard.winner is none { "This is the page's blur. " } else { "This is your best blur. " }
-    "Every huddle is large enough, and here are two ways that it can still go wrong."
-  </p>
+  <p>{scoreboard.winner.introduction()}</p>
   for leak in Leak.all {
     <label class="leak">
       <input

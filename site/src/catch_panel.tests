@@ -1,5 +1,5 @@
 import test_tabs { css }
-import ./reading { drawn_with, headline, meter, open_twelve, press_all }
+import ./reading { drawn_with, headline, huddle_labels, meter, open_twelve, press_all }
 
 with test_tabs
 
@@ -37,4 +37,18 @@ test "a student who beat the page sees their own blur leak" {
   expect meter(tab) == "47.0%" and tab.has_text(css(".panel"), "This is the page's blur.")
   press_all(tab, ["Your turn", "Start from the page's blur", "Start a band at 52", "The catch"])
   expect meter(tab) == "28.8%" and tab.has_text(css(".panel"), "This is your best blur.")
+}
+
+// The student's huddles of 5, 4 and 3 are too small for a size of 4.
+test "the huddles that are called large enough still are after the size changes" {
+  tab = open_twelve(["Age"])
+  press_all(tab, ["Your turn", "Start from the page's blur", "Start a band at 52", "The catch"])
+  tab.click("At least 4")
+  expect huddle_labels(tab) == ["7 people: 40–59", "5 people: 20–39"]
+  expect tab.has_text(css(".panel"), "This is the page's blur. Every huddle is large enough")
+  tab.click("At least 6")
+  expect huddle_labels(tab) == ["12 people: Any age"]
+  tab.click("At least 3")
+  expect huddle_labels(tab) == ["5 people: 20–39", "4 people: 40–51", "3 people: 52–59"]
+  expect tab.has_text(css(".panel"), "This is your best blur. Every huddle is large enough")
 }

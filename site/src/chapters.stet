@@ -14,7 +14,7 @@ live blurred = match @current {
   :revealing => Blur.exact()
   :blurring => playback.shown
   :by_hand => attempt.blurred
-  :leaking => (scoreboard.winner else playback.answer).lens.blur
+  :leaking => scoreboard.winner.outcome.lens.blur
 }
 
 pub live outcome = @current.outcome(lesson.puzzle, @blurred)
@@ -24,6 +24,8 @@ pub live said = @current.judge(@outcome, @leak)
 tested claim @outcome.people == lesson.people and @outcome.lens.visible == lesson.visible
 tested claim if @current != :revealing { @outcome.goal == lesson.goal }
 tested claim if @current == :by_hand { @outcome == attempt.outcome }
+
+tested claim if @current == :leaking { @outcome == scoreboard.winner.outcome }
 
 tested claim if @said.tone == :success {
   every huddle in @outcome.huddles { huddle.size() >= lesson.goal }

@@ -10,9 +10,14 @@ import ./pairs
 import ./puzzle { Puzzle, largest_goal }
 
 // `blurs` has the exact facts first, and then what each move leaves.
-pub type Plan { pub readonly moves: List<Move>, pub readonly blurs: List<Blur> }
+pub type Plan {
+  pub readonly puzzle: Puzzle,
+  pub readonly moves: List<Move>,
+  pub readonly blurs: List<Blur>,
+}
   claim @blurs.size == @moves.size + 1 and @blurs[0] == Blur.exact()
   claim every i, move in @moves { move.is_legal() and @blurs[i + 1] == @blurs[i].after(move) }
+  claim not needs_more(@puzzle, @blurs[@moves.size])
 
 pub fn Plan.answer(self) -> read Blur { @blurs[@moves.size] }
 
@@ -20,6 +25,7 @@ pub fn plan(puzzle: Puzzle) -> Plan {
   // Every puzzle gets an answer.
   claim terminates
   claim never panics
+  claim result.puzzle == puzzle
   claim every huddle in gather(puzzle.people, puzzle.lens(result.answer())) {
     huddle.size() >= puzzle.goal
   }
@@ -36,7 +42,7 @@ pub fn plan(puzzle: Puzzle) -> Plan {
     moves.push(move)
   }
 
-  Plan { moves, blurs }
+  Plan { puzzle, moves, blurs }
 }
 
 fn needs_more(puzzle: Puzzle, blurred: Blur) -> Bool {

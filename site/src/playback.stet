@@ -1,4 +1,5 @@
 // How much of the page's plan has been shown.
+import ./exhibit { Exhibit }
 import ./lesson
 import ./planner
 
@@ -8,7 +9,8 @@ type Position = step(Int) | end
 var position = Position.step(0)
 
 pub live plan = planner.plan(lesson.puzzle)
-pub live answer = lesson.puzzle.outcome(@plan.answer())
+pub live finished = Exhibit.of_plan(@plan)
+pub live answer = @finished.outcome
 pub live last_step = @plan.moves.size
 pub live step = if @position is :step(number) { min(number, @last_step) } else { @last_step }
 pub live shown = @plan.blurs[@step]

@@ -1,8 +1,11 @@
 // The lesson's chapters, and how each one judges the blur that it shows.
 import ./blur { Blur }
+import ./exhibit { Exhibit }
 import ./huddles { gather }
 import ./leaks { Leak }
+import ./planner { Plan }
 import ./puzzle { Outcome, Puzzle, smallest_goal }
+import ./scores { Scores }
 import ./verdict { Verdict }
 
 pub table Chapter | title: Str  | invitation: Str {
@@ -47,6 +50,17 @@ pub proof fn success_is_judged_by_the_chosen_size(
   claim if chapter.outcome(chosen, blurred) returns shown {
     if chapter.judge(shown, leak) returns said {
       (said.tone == :success) == (is_met and chapter is :blurring | :by_hand)
+    }
+  }
+}
+
+// The last chapter says that every huddle is large enough, whoever's blur it shows.
+pub proof fn the_catch_shows_a_success(plan: Plan, bests: Scores) {
+  claim if Exhibit.of_plan(plan) returns pages {
+    if pages.or_better(bests) returns winner {
+      if Chapter.leaking.outcome(plan.puzzle, winner.outcome.lens.blur) returns shown {
+        every huddle in shown.huddles { huddle.members.size >= plan.puzzle.goal }
+      }
     }
   }
 }

@@ -9,12 +9,8 @@ var bests = Scores()
 
 live best = @bests.best_beside(attempt.outcome)
 
-// The student's best, if it beats the page.
-pub live winner = if @best is some(best) and best.lost < playback.answer.lost {
-  @best
-} else {
-  none
-}
+// The student's best if it beats the page, and otherwise the page's own blur.
+pub live winner = playback.finished.or_better(@bests)
 
 // This speaks of the student's best, since the blur that's showing may have failed.
 fn standing(yours: Share?, pages: Share) -> Text {
@@ -36,7 +32,7 @@ pub view Scoreboard() {
     @bests.note(attempt.outcome)
   }
 
-  <div class="scoreboard" class.is-ahead={@winner is not none}>
+  <div class="scoreboard" class.is-ahead={@winner.is_students}>
     <Icon name={icons.trophy}/>
     <span role="status">{standing(@best?.lost, playback.answer.lost)}</span>
     if @best is some(best) and best.lens.blur != attempt.blurred {
