@@ -66,6 +66,17 @@ pub fn Blur.after(self, move: Move) -> Blur {
       and every other: Fact { other == fact or result.grouping(other) == @grouping(other) }
   }
 
+  // A move blurs nothing that it wasn't asked to.
+  claim if move is :combine(fact, a, b) {
+    every value, leader in @grouping(fact).leaders {
+      @grouping(fact).together(value, a)
+        or @grouping(fact).together(value, b)
+        or result.grouping(fact).leaders[value] == leader
+    }
+  } else {
+    every other: Fact { other == :age or result.grouping(other) == @grouping(other) }
+  }
+
   match move {
     :widen_ages =>
       @replacing(:age, @ages.widened(if @ages.is_exact() { first_band_years } else { 2 }))
@@ -76,6 +87,16 @@ pub fn Blur.after(self, move: Move) -> Blur {
 // Takes a category out of its group, or starts a new band at an age.
 pub fn Blur.sharpened(self, fact: Fact, value: Int) -> Blur {
   claim @covers(result)
+  claim every other: Fact { other == fact or result.grouping(other) == @grouping(other) }
+
+  // Two values stay together just when they're on the same side of the cut.
+  claim every a in 0..fact.value_count {
+    every b in 0..fact.value_count {
+      result.grouping(fact).together(a, b)
+        == (@grouping(fact).together(a, b)
+          and if fact == :age { (a < value) == (b < value) } else { (a == value) == (b == value) })
+    }
+  }
 
   if fact == :age { return @replacing(:age, @ages.cut_before(value)) }
   @replacing(fact, @grouping(fact).without(value))

@@ -136,6 +136,23 @@ proof fn lookalikes_have_equal_company(people: [Person], lens: Lens, a: Person, 
   claim count_lookalikes(people, lens, a) == count_lookalikes(people, lens, b)
 }
 
+pub proof fn revealing_never_joins_huddles(people: [Person], fewer: Lens, more: Lens) {
+  require more.blur == fewer.blur and every fact in fewer.visible { more.visible.has(fact) }
+  claim every huddle in gather(people, more) {
+    any earlier in gather(people, fewer) {
+      every person in huddle.members { earlier.members.has(person) }
+    }
+  }
+
+  prove every huddle in gather(people, more) {
+    every person in huddle.members { people.has(person) and fewer.alike(huddle.first(), person) }
+  }
+
+  prove every huddle in gather(people, more) {
+    any earlier in gather(people, fewer) { earlier.members.has(huddle.first()) }
+  }
+}
+
 pub proof fn blurring_never_splits_a_huddle(people: [Person], lens: Lens, move: Move) {
   require move.is_legal()
   claim every huddle in gather(people, lens) {
