@@ -1,0 +1,187 @@
+import test_tabs { BrowserTab, css, open_tab }
+import ./crowd { AgeValue, CategoryValue, CrowdNumber }
+import ./facts { Fact }
+import ./model { Marks, Model }
+import ./puzzle { Goal }
+import ./reading { headline, huddle_labels, meter, press_all }
+
+with test_tabs
+
+type Step =
+  | combine(Fact, CategoryValue, CategoryValue)
+  | take_out(Fact, CategoryValue)
+  | press_age(AgeValue)
+  | widen
+  | undo
+  | choose(Goal)
+  | switch(Fact)
+
+type Steps = List<Step> where it.size <= 12
+
+// The page and the model take each step together.
+data Lesson {
+  tab: BrowserTab,
+  model: Model,
+  undone_to: List<Marks> = [],
+  bests: Map<(Int, List<Fact>), F64> = Map(),
+}
+
+fn start(number: Int, size: Int, goal: Int, visible: List<Fact>) -> Lesson {
+  facts = visible.map(fact => "-{fact.name}").join("")
+  tab = open_tab("/?lesson={number}-{size}-{goal}{facts}")
+  Lesson {
+    tab,
+    model: Model { people: crowd.invent(number, size), visible, goal, marks: Marks.exact() },
+  }
+}
+
+// A step that the page doesn't offer just now does nothing.
+fn Lesson.take_step(edit self, step: Step) {
+  earlier = copy @model.marks
+  shows = copy @model.visible
+  match step {
+    :combine(fact, a, b)
+        if fact != :age and shows.has(fact) and not earlier.are_same(fact, a, b) => {
+      press_all(@tab, [fact.value_name(a), fact.value_name(b)])
+      @model.marks.combine(fact, a, b)
+    }
+    :take_out(fact, value)
+        if fact != :age and shows.has(fact) and earlier.count_same(fact, value) > 1 => {
+      @tab.click("Take {fact.value_name(value)} out")
+      @model.marks.split_off(fact, value)
+    }
+    :press_age(age) if shows.has(:age) and age > 0 => if earlier.are_same(:age, age - 1, age) {
+      @tab.click("Start a band at {20 + age}")
+      @model.marks.split_off(:age, age)
+    } else {
+      @tab.click("Join {20 + age} to the band before")
+      @model.marks.combine(:age, age - 1, age)
+    }
+    :widen if shows.has(:age) and earlier.count_same(:age, 0) < 40 => {
+      @tab.click("Widen all bands")
+      @model.marks.widen()
+    }
+    :undo if not shows.is_empty() => {
+      @model.marks = @undone_to.pop() else return
+      @tab.click("Undo")
+      return
+    }
+    :choose(goal) if not shows.is_empty() => {
+      @tab.click("At least {goal}")
+      @model.goal = goal
+    }
+    :switch(fact) => {
+      press_all(@tab, ["Reveal", fact.title, "Your turn"])
+      @model.visible = Fact.all.filter(other => shows.has(other) != (other == fact))
+    }
+    else => return
+  }
+
+  changed = Fact.all.any(fact => {
+    List
+      .filled_by(fact.value_count, value => value)
+      .any(value => earlier.count_same(fact, value) != @model.marks.count_same(fact, value))
+  })
+
+  if changed { @undone_to.push(earlier) }
+}
+
+// A huddle's label begins with its size, or with the name of someone who's alone.
+fn drawn_sizes(tab: BrowserTab) -> List<Int> {
+  huddle_labels(tab).map(label => label.cut(' ').0.to_int() else 1)
+}
+
+fn Lesson.compare(edit self) {
+  for person in @model.people {
+    company = @model.company(person)
+    mood = if company >= @model.goal {
+      "content"
+    } else if company > 1 {
+      "uneasy"
+    } else {
+      "hiding"
+    }
+
+    expect @tab.count(css(".figure[data-tip={person.name}] .is-{mood}")) == 1
+  }
+
+  expect drawn_sizes(@tab).flat_map(size => List.filled(size, size)).sorted()
+    == @model.people.map(person => @model.company(person)).sorted()
+
+  lost = @model.percent_lost()
+  expect meter(@tab) == "{lost.to_fixed(1)}%"
+
+  short = @model.count_short()
+  asked = (@model.goal, @model.visible)
+  expect @tab.is_visible(css(".verdict.is-success")) == (short == 0)
+  if short == 0 {
+    expect headline(@tab) == "Everyone has company, {@model.goal} or more to a huddle"
+    expect @tab.has_text(css(".verdict"), "It doesn't guarantee anonymity.")
+    @bests[asked] = min(lost, @bests.get(asked) else lost)
+  } else {
+    expect headline(@tab).starts_with("{short} of {@model.people.size} still need")
+  }
+
+  if @model.visible.is_empty() { return }
+  standing = @tab.texts(css(".scoreboard [role=status]")).join("")
+  if @bests.get(asked) is some(best) and best > 0.0 {
+    expect standing.starts_with("Your best")
+      and standing.cut('%').0.ends_with(" {best.to_fixed(1)}")
+  } else {
+    expect not standing.starts_with("Your best")
+  }
+}
+
+fn Lesson.play(edit self, steps: [Step]) {
+  @tab.click("Your turn")
+  @compare()
+  for step in steps {
+    @take_step(step)
+    @compare()
+  }
+}
+
+test "a student's turn agrees with the plain model" (
+  number: CrowdNumber,
+  goal: Goal,
+  hidden: [Bool; 4],
+  steps: Steps,
+) {
+  set_time_limit(120s)
+  var both = start(number, 12 + number % 12, goal, Fact.all.filter(fact => not hidden[Int(fact)]))
+  both.play(steps)
+}
+
+test "the largest crowd agrees with the plain model, through every kind of step" {
+  set_time_limit(120s)
+  var both = start(9999, 96, 8, Fact.all.list())
+  both.play([
+    :widen, :switch(:hobby), :switch(:neighborhood), :widen, :widen, :combine(:pet, 5, 4),
+    :combine(:pet, 2, 3), :combine(:pet, 3, 5), :take_out(:pet, 2), :choose(2), :press_age(39),
+    :undo, :press_age(20), :choose(8),
+  ])
+}
+
+test "the page's own blur succeeds at its last step alone, and that's what the catch shows" (
+  number: CrowdNumber,
+  goal: Goal,
+  hidden: [Bool; 3],
+) {
+  set_time_limit(120s)
+
+  // With their ages showing, so few people always need some blurring.
+  visible = Fact.all.filter(fact => fact == :age or not hidden[Int(fact)])
+  tab = start(number, 12 + number % 12, goal, visible).tab
+  tab.click("Blur")
+  loop {
+    is_met = drawn_sizes(tab).all(size => size >= goal)
+    expect tab.is_visible(css(".verdict.is-success")) == is_met
+    expect tab.is_disabled("Step forward") == is_met
+    if is_met { break }
+    tab.click("Step forward")
+  }
+
+  finished = huddle_labels(tab)
+  press_all(tab, ["Step back", "The catch"])
+  expect huddle_labels(tab) == finished
+}
