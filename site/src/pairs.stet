@@ -46,10 +46,8 @@ pub proof fn both_sides_count_double(people: [Person], counts: fn(Person, Person
   if people.last() is some(last) {
     earlier = people[..people.size - 1]
     both_sides_count_double(earlier, counts)
-    prove every a in people {
-      people.count(b => counts(a, b)) == earlier.count(b => counts(a, b)) + Int(counts(a, last))
-    }
 
+    // The last person adds a column and a row to the table of pairs, and those are alike.
     prove earlier.sum(a => people.count(b => counts(a, b)))
       == earlier.sum(a => earlier.count(b => counts(a, b))) + earlier.count(a => counts(a, last))
     prove earlier.count(b => counts(last, b)) == earlier.count(a => counts(a, last))

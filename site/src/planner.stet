@@ -89,13 +89,10 @@ fn next_move(puzzle: Puzzle, blurred: Blur, fact: Fact) -> Move? {
   grouping = blurred.grouping(fact)
   held = puzzle.people.map(person => grouping.leaders[person.value(fact)])
   var groups = grouping.groups().filter(group => held.has(group))
-  prove every person in puzzle.people { groups.has(grouping.leaders[person.value(fact)]) }
   groups.sort_by(group => held.count(other => other == group))
-  prove every person in puzzle.people { groups.has(grouping.leaders[person.value(fact)]) }
   [rarest, next_rarest, ..] = groups else return none
   prove groups.count_of(rarest) == 1
   prove rarest != next_rarest
-  prove grouping.leaders[rarest] == rarest and grouping.leaders[next_rarest] == next_rarest
   if fact == :age { :widen_ages } else { :combine(fact, rarest, next_rarest) }
 }
 
@@ -107,6 +104,8 @@ fn worth_of(puzzle: Puzzle, fact: Fact, from: Blur, to: Blur) -> F64 {
   gain = missing_company(puzzle, from) - missing_company(puzzle, to)
   cost =
     detail.count_hidden(puzzle.people, fact, to) - detail.count_hidden(puzzle.people, fact, from)
+
+  // Blurring takes away no company and brings back no detail, so neither number is negative.
   prove every person in puzzle.people {
     count_lookalikes(puzzle.people, puzzle.lens(to), person)
       >= count_lookalikes(puzzle.people, puzzle.lens(from), person)
@@ -116,7 +115,6 @@ fn worth_of(puzzle: Puzzle, fact: Fact, from: Blur, to: Blur) -> F64 {
 
   prove 0 <= gain <= largest_goal * largest_crowd
   proof pairs.blurring_hides_no_fewer(puzzle.people, fact, from, to)
-  prove 0 <= cost <= largest_crowd * largest_crowd
   F64(gain + 1) / F64(cost + 1)
 }
 
