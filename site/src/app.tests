@@ -105,3 +105,14 @@ test "the notes disclaim anonymity in every chapter" {
     expect tab.has_text(css(".notes"), "Despite the name, it doesn't guarantee anonymity.")
   }
 }
+
+test "in a real browser, only the one who's alone has their collar up" {
+  set_time_limit(120s)
+  tab = open_tab("/?lesson=1-12-3")
+  tab.set_reduced_motion(true)
+  tab.click("Pet")
+  wait(2s)
+  collars = tab.bounding_boxes(css(".figure .collar"))
+  mouths = tab.bounding_boxes(css(".figure .mouth"))
+  expect List.filled_by(12, id => id).filter(id => collars[id].y < mouths[id].y) == [5]
+}

@@ -3,7 +3,7 @@ import ./crowd { AgeValue, CategoryValue, CrowdNumber }
 import ./facts { Fact }
 import ./model { Marks, Model }
 import ./puzzle { Goal }
-import ./reading { headline, huddle_labels, meter, press_all }
+import ./reading { count_huddles, headline, huddle_labels, meter, press_all }
 
 with test_tabs
 
@@ -91,25 +91,38 @@ fn drawn_sizes(tab: BrowserTab) -> List<Int> {
   huddle_labels(tab).map(label => label.cut(' ').0.to_int() else 1)
 }
 
-fn Lesson.compare(edit self) {
-  for person in @model.people {
-    company = @model.company(person)
-    mood = if company >= @model.goal {
-      "content"
-    } else if company > 1 {
-      "uneasy"
-    } else {
-      "hiding"
-    }
+fn Lesson.compare_floor(self) {
+  sizes = @model.people.map(person => @model.company(person))
+  var rugs = 0
+  for size in Set.of(sizes) {
+    members = @model.people.filter(person => sizes[person.id] == size)
+    mood = if size >= @model.goal { "content" } else if size > 1 { "uneasy" } else { "hiding" }
+    faces = members.map(person => ".figure[data-tip={person.name}] .is-{mood}")
+    expect @tab.count(css(faces.join(", "))) == members.size
 
-    expect @tab.count(css(".figure[data-tip={person.name}] .is-{mood}")) == 1
+    label = if size == 1 { "*=', alone'" } else { "^='{size} people'" }
+    expect @tab.count(css(".huddle.is-{mood}[aria-label{label}]")) * size == members.size
+    rugs += members.size / size
   }
 
-  expect drawn_sizes(@tab).flat_map(size => List.filled(size, size)).sorted()
-    == @model.people.map(person => @model.company(person)).sorted()
+  expect count_huddles(@tab) == rugs
+}
+
+// One tile stands for the rest, since they're all counted in the same way.
+fn Lesson.compare_cat_tile(self) {
+  owners = @model.people.filter(person => person.pet == 1)
+  short = owners.count(person => @model.company(person) < @model.goal)
+  warning = if short == 0 { "" } else { ", {short} short of company" }
+  expect @tab.attribute("Cat", "data-tip") == owners.size.with_noun("person", "people") + warning
+}
+
+fn Lesson.compare(edit self) {
+  @compare_floor()
+  if @model.visible.has(:pet) { @compare_cat_tile() }
 
   lost = @model.percent_lost()
   expect meter(@tab) == "{lost.to_fixed(1)}%"
+  expect @tab.attribute(css("[role=meter]"), "aria-valuenow")?.to_float() == lost
 
   short = @model.count_short()
   asked = (@model.goal, @model.visible)
