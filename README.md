@@ -12,7 +12,7 @@ Press a face to follow someone. The records under the lesson show the crowd as a
 It's written in Stet, whose pages are experimental, and has only been tried in Chromium. These need Node 22.15 or later:
 
     stet run --watch    # serves the page, and prints its address
-    stet test           # runs the tests, a few of which need Chromium
+    stet test           # runs the tests in about two minutes, and a few need Chromium
     stet prove          # proves the claims
     stet release        # writes the site to site/dist
 
@@ -20,24 +20,33 @@ It's written in Stet, whose pages are experimental, and has only been tried in C
 
 The files are in site/src.
 
-- **People share a huddle exactly when all their visible facts match,** as those are blurred. Everyone is in just one huddle, and nobody is counted twice (huddles.stet).
-- **Blurring a fact never splits a huddle,** or leaves anyone with less company (huddles.stet). An age band never has a gap (blur.stet). The scissors, a cut and Undo can split a huddle, since they take blur away.
-- **The headline declares success only when every huddle has the chosen size,** and in the two blurring chapters it always does then. After a success, nobody's visible facts fit them alone (puzzle.stet, verdict.stet).
-- **Success always comes with the words "It doesn't guarantee anonymity."** A leak that misses is never called a success (verdict.stet).
-- **A plan that the page finishes gives every huddle the chosen size.** It starts from the exact facts, only ever blurs, and stops at its first success (planner.stet).
-- **The meter reads 0 for exact facts, and never falls as they're blurred** (detail.stet).
-- **A student's best score is always from a success** with the same people, facts and size (scores.stet).
+- **People share a huddle exactly when all their visible facts match,** as those are blurred. Everyone is in just one huddle, nobody is counted twice, and switching a fact on never joins two huddles (huddles.stet).
+- **Blurring a fact never splits a huddle,** or leaves anyone with less company (huddles.stet). An age band never has a gap, and combining or cutting changes no other group (blur.stet). The scissors, a cut, and going back to another blur can split a huddle, since they take blur away.
+- **The headline declares success only when every huddle has the chosen size,** and in Blur and Your turn it always does then (scene.stet). After a success, nobody's visible facts fit them alone (puzzle.stet).
+- **Success always comes with the words "It doesn't guarantee anonymity."** No headline says "anonymous", "anonymity", "safe", "private" or "protect", and the line under it names anonymity only in that caveat. A leak that misses is put down to luck, and never called a success (verdict.stet).
+- **The headline's counts are exact:** how many are alone, how many need more company, and how many a leak gives away (verdict.stet).
+- **The page's plan always finishes, with every huddle at the chosen size,** for any crowd of up to 96 that has that many people. It starts from the exact facts, only ever blurs, and stops at its first success (planner.stet).
+- **The meter's figure is the share of differences that blurring has hidden,** rounded up to a tenth of a percent. Two people who differ in one visible fact make one difference. It's 0 for exact facts, is above 0 once any difference is hidden, and never falls as facts are blurred (detail.stet, against a separate count in pairs.stet).
+- **A student's best score is the lowest of the successes that were noted** for the same people, facts and size. A tie keeps the earlier one, and other puzzles don't disturb it (scores.stet).
+- **The catch's blur has every huddle at the chosen size,** as its words say. It's the student's best if that lost less, and otherwise the page's (exhibit.stet, scene.stet).
+- **A leak gives away just those whom its story says:** whoever has their huddle's only sweater of a color, or everyone in a huddle that agrees on the secret (leaks.stet).
+
+## Where the proofs stop
+
+- They cover plain functions, and not the page's state or views. That each chapter is given the chosen puzzle and the right blur, that each attempt is noted, and that the answers are drawn, is only tested.
+- Only the plan is proved to finish without a panic. The other claims are about calls that return.
+- That a puzzle has at most 96 people, and no fewer than the chosen size, is checked at run time as it's made. Every size that the page offers is proved to pass.
 
 ## What's only tested
 
-- That the page's plan always finishes, and which moves it picks.
-- The meter's exact figure, since its claim counts with the same helpers as its code. Two people who differ in one visible fact make one difference, and the figure is the share of those that blurring has hidden, rounded up to a tenth of a percent.
-- How wide the bands become, and that the best score is the lowest so far.
-- All that's drawn: that each chapter shows the right blur, that people stand on their own rug, that rugs don't overlap, that just those who are alone hide, and the labels, counts and records. Page tests read these back for twelve people, against answers that were worked out by hand.
-- Who the two leaks give away.
+- That each chapter judges the chosen crowd, facts and size. The tested claims in chapters.stet check it after each event of every page test.
+- That the other prose promises no anonymity. promises.tests searches the source for words such as "anonymous", "safe" and "guarantee", outside three disclaimers. A promise in other words would get past it, except in a verdict, each kind of which verdict.tests reads in full.
+- Your turn's rugs, faces, headline, meter and best score, against a plain model, on generated crowds and presses and on one crowd of 96 (chapters.tests, model.tests). Blur and The catch are read back on generated crowds too.
+- Which moves the plan picks, and how wide the bands become.
+- That people stand on their own rug, and that rugs don't overlap. The labels, the records, the leaks' pins and the raised collar are read back for twelve people, against answers that were worked out by hand.
 - The controls, Undo, the playback, the link and the fit on a phone.
 
-Nothing checks the animations, or that the page's other prose promises no anonymity.
+Nothing checks the animations.
 
 ## Stet's parts
 
