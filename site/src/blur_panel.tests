@@ -93,3 +93,12 @@ test "the narration gives the width of the age bands" {
       == ["Step {step + 1} of 3. Age bands widen to {years} years."]
   }
 }
+
+// This crowd has 16 dogs and 15 cats, and its 8 fish, 4 rabbits, 3 parrots and 2 turtles are one
+// group by the last step.
+test "the narration doesn't call the two commonest pets the rarest" {
+  tab = open_tab("/?lesson=1-48-3-neighborhood-pet-hobby-age")
+  for target in ["Blur", "Skip to the end"] { tab.click(target) }
+  expect tab.texts(css(".narration"))
+    == ["Step 16 of 16. The two rarest groups of pets are combined into “Dog or Cat”."]
+}
