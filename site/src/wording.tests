@@ -1,4 +1,8 @@
+import ./crowd { CrowdNumber }
 import ./examples { five_people }
+import ./grouping { Grouping }
+import ./planner
+import ./puzzle { Goal, Puzzle }
 
 test "a blurred value names everything in its group" {
   var pets = Blur.exact()
@@ -19,4 +23,48 @@ test "tags show what a huddle shares, and no more" {
   cy = five_people()[2]
   expect tags(cy, lens, false).map(tag => tag.emoji + tag.words) == ["⚓Harbor", "🐱🐟", "25–29"]
   expect tags(cy, lens, true).map(tag => tag.emoji + tag.words) == ["⚓", "🐱🐟", "25–29"]
+}
+
+// Checks a step's sentence against the crowd, and the blurs before and after that step.
+fn expect_true(said: Str, everyone: [Person], fact: Fact, earlier: Grouping, later: Grouping) {
+  values = List.filled_by(fact.value_count, value => value)
+  if fact == :age {
+    expect values.all(age => said.ends_with(" {later.group_of(age).size} years."))
+    return
+  }
+
+  expect said.contains(fact.plural)
+  if said.contains("Any {fact.name}") {
+    expect later.is_one_group()
+    return
+  }
+
+  named = values.filter(value => said.contains(fact.value_name(value)))
+  expect later.group_of(named[0]) == named and earlier.group_of(named[0]) != named
+
+  // Whatever is called rarest has to be, among those that anyone has.
+  ranked = if said.contains("groups") { earlier } else { Grouping.exact(fact.value_count) }
+  sizes = values.map(value => everyone.count(person => ranked.together(person.value(fact), value)))
+  for value in named {
+    expect values.all(
+      other => named.has(other) or sizes[other] == 0 or sizes[other] >= sizes[value]
+    )
+  }
+}
+
+test "what's said of each step is true of the crowd" (
+  number: CrowdNumber,
+  goal: Goal,
+  hidden: [Bool; 4],
+) {
+  visible = Fact.all.filter(fact => not hidden[Int(fact)])
+  plan = planner.plan(Puzzle { people: crowd.invent(number, 12 + number % 20), visible, goal })
+  for step, move in plan.moves {
+    (earlier, later) = (plan.blurs[step], plan.blurs[step + 1])
+    changed = visible.filter(fact => earlier.grouping(fact) != later.grouping(fact))
+    expect changed.size == 1
+    fact = changed[0]
+    said = describe_move(move, later)
+    expect_true(said, plan.puzzle.people, fact, earlier.grouping(fact), later.grouping(fact))
+  }
 }
