@@ -16,7 +16,7 @@ test "the page blurs until everyone has company, and says what that doesn't mean
   expect tab.has_text(css(".verdict"), "It doesn't guarantee anonymity.")
   expect huddle_labels(tab) == ["5 people: Cat", "4 people: Dog or Rabbit", "3 people: Fish"]
   expect tab.texts(css(".narration"))
-    == ["Step 1 of 1. The rarest pets are combined into “Dog or Rabbit”."]
+    == ["Step 1 of 1. The two rarest groups of pets are combined into “Dog or Rabbit”."]
   expect tab.texts(css(".legend li"))[..2] == ["🐶🐰 Dog or Rabbit", "🐱 Cat"]
   expect meter(tab) == "6.0%" and count_hiding(tab) == 0
   expect (tab.attribute(css(".scarf"), "style") else "").contains("6%")

@@ -30,8 +30,7 @@ pub fn legend(blurred: Blur, fact: Fact, value: Int) -> Text {
 pub fn describe_move(move: Move, blurred: Blur) -> Text {
   match move {
     :widen_ages => "Age bands widen to {blurred.grouping(:age).group_of(0).size} years."
-    :combine(fact, value, _) =>
-      "The rarest {fact.plural} are combined into “{blurred_value(blurred, fact, value)}”."
+    :combine(fact, value, _) => "The two rarest groups of {fact.plural} are combined into “{blurred_value(blurred, fact, value)}”."
   }
 }
 
