@@ -63,3 +63,16 @@ test "there's no score to beat when the exact facts already give everyone compan
   tab.click("Your turn")
   expect scoreboard(tab) == "No blurring is needed. Try larger huddles."
 }
+
+test "a reload keeps the student's best, and the blur that they're working on" {
+  tab = open_tab("/?lesson=1-12-3-age")
+  press_all(tab, ["Your turn", "Start from the page's blur", "Start a band at 52"])
+  press_all(tab, ["Start over", "Widen all bands", "Widen all bands"])
+  tab.reload()
+  tab.click("The catch")
+  expect meter(tab) == "28.8%"
+  tab.click("Your turn")
+  expect meter(tab) == "22.8%" and scoreboard(tab) == victory
+  tab.click("Restore my best")
+  expect meter(tab) == "28.8%"
+}
