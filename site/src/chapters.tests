@@ -1,4 +1,4 @@
-import test_tabs { BrowserTab, css, open_tab }
+import test_tabs { BrowserTab, css, open_tab, wait }
 import ./crowd { AgeValue, CategoryValue, CrowdNumber }
 import ./facts { Fact }
 import ./model { Marks, Model }
@@ -15,6 +15,7 @@ type Step =
   | undo
   | choose(Goal)
   | switch(Fact)
+  | reload
 
 type Steps = List<Step> where it.size <= 12
 
@@ -73,6 +74,13 @@ fn Lesson.take_step(edit self, step: Step) {
     :switch(fact) => {
       press_all(@tab, ["Reveal", fact.title, "Your turn"])
       @model.visible = Fact.all.filter(other => shows.has(other) != (other == fact))
+    }
+    // Only the steps that Undo could take back are forgotten.
+    :reload => {
+      wait(200ms)  // The address follows the setup this far behind.
+      @tab.reload()
+      @tab.click("Your turn")
+      @undone_to.clear()
     }
     else => return
   }
@@ -171,7 +179,7 @@ test "the largest crowd agrees with the plain model, through every kind of step"
   both.play([
     :widen, :switch(:hobby), :switch(:neighborhood), :widen, :widen, :combine(:pet, 5, 4),
     :combine(:pet, 2, 3), :combine(:pet, 3, 5), :take_out(:pet, 2), :choose(2), :press_age(39),
-    :undo, :press_age(20), :choose(8),
+    :undo, :press_age(20), :reload, :choose(8),
   ])
 }
 
