@@ -7,7 +7,7 @@ A lesson about privacy, on one web page. An invented crowd splits into huddles a
 3. **Your turn.** Try to lose less. Press two categories to combine them, the scissors to take one out, and an age to join or cut a band there. The page's method is shortsighted on purpose, so it can often be beaten, though not always.
 4. **The catch.** See a sweater's color, or a secret that a whole huddle shares, give people away all the same.
 
-Press a face to follow someone. The records under the lesson show the crowd as a table. The address holds the crowd, the facts and the size, so a class can share a puzzle by its link. A student's own blur and scores last until the page is reloaded.
+Press a face to follow someone. The records under the lesson show the crowd as a table. The address holds the crowd, the facts and the size, so a class can share a puzzle by its link. A student's own blur and best scores are kept until their tab is closed, and other tabs don't see them. A reload forgets only the steps that Undo could take back.
 
 It's written in Stet, whose pages are experimental, and has only been tried in Chromium. These need Node 22.15 or later:
 
@@ -41,9 +41,10 @@ The files are in site/src.
 
 - That each chapter judges the chosen crowd, facts and size. The tested claims in chapters.stet check it after each event of every page test.
 - That the other prose promises no anonymity. promises.tests searches the source for words such as "anonymous", "safe" and "guarantee", outside three disclaimers. A promise in other words would get past it, except in a verdict, each kind of which verdict.tests reads in full.
-- Your turn's rugs, faces, headline, meter and best score, against a plain model, on generated crowds and presses and on one crowd of 96 (chapters.tests, model.tests). Blur and The catch are read back on generated crowds too.
+- Your turn's rugs, faces, headline, meter and best score, against a plain model, on generated crowds, presses and reloads and on one crowd of 96 (chapters.tests, model.tests). Blur and The catch are read back on generated crowds too.
 - Which moves the plan picks, and how wide the bands become.
 - That people stand on their own rug, and that rugs don't overlap. The labels, the records, the leaks' pins and the raised collar are read back for twelve people, against answers that were worked out by hand.
+- Saving a student's work, and carrying on when a save is damaged or the storage is full.
 - The controls, Undo, the playback, the link and the fit on a phone.
 
 Nothing checks the animations.

@@ -1,10 +1,14 @@
 // The blur that a student is making by hand. It's kept when the crowd or the size changes.
+import storage
 import extra/undo
 import ./blur { Blur, Move }
 import ./facts { Fact }
 import ./lesson
 
-pub var blurred = Blur.exact()
+// It's saved for this tab alone, so that the next student at a shared computer starts afresh.
+live saved = storage.slot("blur", Blur.exact(), area: :tab, on.outside_change: @history.clear())
+
+pub live blurred = @saved.value
 pub var history = undo.History<Blur>.new()
 
 // The category that was pressed first, and is waiting for another to be combined with.
@@ -14,7 +18,9 @@ pub live outcome = lesson.puzzle.outcome(@blurred)
 
 pub fn replace_with(next: Blur) {
   drop_pick()
-  @history.change(edit @blurred, it => it = copy next)
+  if next == @blurred { return }
+  @history.record(@blurred)
+  @saved.set(next)
 }
 
 pub fn make(move: Move) { replace_with(@blurred.after(move)) }
@@ -43,10 +49,12 @@ pub fn drop_pick() { @picked = none }
 
 pub fn go_back() {
   drop_pick()
-  @history.undo(edit @blurred)
+  var earlier = copy @blurred
+  if @history.undo(edit earlier) { @saved.set(earlier) }
 }
 
 pub fn go_forward() {
   drop_pick()
-  @history.redo(edit @blurred)
+  var later = copy @blurred
+  if @history.redo(edit later) { @saved.set(later) }
 }

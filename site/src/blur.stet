@@ -1,4 +1,5 @@
 // How blurry each of the four facts is, and the moves that change that.
+import json { Json }
 import ./facts { Fact, age_count, category_count }
 import ./grouping { Grouping }
 
@@ -8,7 +9,10 @@ pub type Blur { neighborhoods: Grouping, pets: Grouping, hobbies: Grouping, ages
   claim @neighborhoods.leaders.size == category_count and @pets.leaders.size == category_count
   claim @hobbies.leaders.size == category_count and @ages.leaders.size == age_count
   // A band that's labeled 20–29 has every age between those.
+  // allow(slow-guard): there are only 40 ages.
   claim @ages.is_banded()
+
+pub Blur is Json
 
 // These are the only ways to make a fact blurrier, for the page and for a student alike.
 pub type Move = widen_ages | combine(fact: Fact, a: Int, b: Int)

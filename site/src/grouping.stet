@@ -1,9 +1,12 @@
 // Which of one fact's values have been lumped together, such as cats with dogs, or ages 20 to 24.
+import json { Json }
 
 // Each value has a leader, which is the lowest value in its group. So there's just one way to write
 // a grouping, and `==` compares two of them fairly.
 pub type Grouping { pub readonly leaders: List<Int> }
   claim every value, leader in @leaders { 0 <= leader <= value and @leaders[leader] == leader }
+
+pub Grouping is Json
 
 pub fn Grouping.exact(count: Size) -> Grouping {
   claim result.leaders.size == count

@@ -12,6 +12,7 @@ pub live crowd_number = @chosen.crowd_number
 pub live crowd_size = @chosen.crowd_size
 pub live visible = @chosen.visible
 pub live goal = @chosen.goal
+pub live code = @chosen.code()
 pub live people = crowd.invent(@crowd_number, @crowd_size)
 pub live puzzle = Puzzle { people: @people, visible: @visible, goal: @goal }
 
@@ -20,12 +21,12 @@ task keep_in_address {
 
   // Browsers limit how often the address may change, and a slider changes the setup very often.
   await sleep(200ms)
-  router.replace("?lesson={@chosen.code()}")
+  router.replace("?lesson={@code}")
 }
 
 pub fn link() -> Text {
   path = router.url.cut('#').0.cut('?').0
-  "{window.origin}{path}?lesson={@chosen.code()}"
+  "{window.origin}{path}?lesson={@code}"
 }
 
 pub fn set_visible(fact: Fact, is_on: Bool) {

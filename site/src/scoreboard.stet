@@ -1,11 +1,21 @@
 // Compares the student's best blur with the page's.
 import icons { Icon }
+import storage
 import ./attempt
+import ./blur { Blur }
 import ./detail { Share, percent }
+import ./lesson
 import ./playback
 import ./scores { Scores }
 
-var bests = Scores()
+// The best blur for each setup's code. Like the student's own blur, it's saved for this tab alone.
+live saved =
+  storage.slot("best-blurs", Map<Text, Blur>(), area: :tab, on.outside_change: read_saved())
+
+// Judging every saved blur takes a while, so this doesn't follow the page's own saves.
+var bests: Scores = Scores.of(@saved.value)
+
+fn read_saved() { @bests = Scores.of(@saved.value) }
 
 live best = @bests.best_beside(attempt.outcome)
 
@@ -30,6 +40,10 @@ pub view Scoreboard() {
     restart on attempt.outcome
 
     @bests.note(attempt.outcome)
+    if @best == attempt.outcome {
+      (code, blurred) = (lesson.code, attempt.blurred)
+      @saved.change(it => it[code] = copy blurred)
+    }
   }
 
   <div class="scoreboard" class.is-ahead={@winner.is_students}>

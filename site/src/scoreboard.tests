@@ -1,3 +1,4 @@
+import json
 import test_tabs { BrowserTab, css, open_tab }
 import ./reading { meter, open_twelve, press_all }
 
@@ -75,4 +76,44 @@ test "a reload keeps the student's best, and the blur that they're working on" {
   expect meter(tab) == "22.8%" and scoreboard(tab) == victory
   tab.click("Restore my best")
   expect meter(tab) == "28.8%"
+}
+
+test "a student's work is there after they've opened another link, but not in another tab" {
+  tab = open_tab("/?lesson=1-12-3-age")
+  press_all(tab, ["Your turn", "Start from the page's blur", "Start a band at 52"])
+  tab.visit("/?lesson=2-12-3-age")
+  press_all(tab, ["Your turn", "Start over"])
+  expect scoreboard(tab).ends_with("Can you lose less?")
+  tab.visit("/?lesson=1-12-3-age")
+  tab.click("Your turn")
+  expect scoreboard(tab) == victory
+
+  tab.click("Restore my best")
+  next_student = open_tab("/?lesson=1-12-3-age")
+  next_student.click("Your turn")
+  expect meter(next_student) == "0.0%" and scoreboard(next_student) == challenge
+}
+
+test "a student can still take their turn when nothing can be saved" {
+  tab = open_tab("/?lesson=1-12-3-age")
+  tab.set_storage_full(true)
+  press_all(tab, ["Your turn", "Start from the page's blur", "Start a band at 52", "Start over"])
+  expect scoreboard(tab) == victory and meter(tab) == "0.0%"
+  tab.click("Undo")
+  expect meter(tab) == "28.8%"
+}
+
+test "a saved blur that's too sharp, or has a gap in a band, earns no score" {
+  tab = open_tab("/?lesson=1-12-3-age")
+  exact = json.encode(Blur.exact())
+
+  // This would put age 59 with age 20, and none of those between.
+  damaged = exact.replace("38,39", "38,0")
+  expect damaged != exact
+  text = each(exact, damaged, "7")
+  tab.store(:tab, "blur", text)
+  tab.store(:tab, "best-blurs", "\{\"1-12-3-age\":{text}}")
+  tab.reload()
+  tab.click("Your turn")
+  expect scoreboard(tab) == challenge and tab.is_disabled("Start over")
 }

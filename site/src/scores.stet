@@ -1,5 +1,8 @@
 // A student's best blur for each puzzle that they've solved.
-import ./puzzle { Outcome }
+import ./blur { Blur }
+import ./crowd
+import ./puzzle { Outcome, Puzzle }
+import ./setup { Setup }
 
 pub type Scores { bests: List<Outcome> }
   claim every best in @bests { best.is_success() }
@@ -8,6 +11,18 @@ pub fn Scores.new() -> Scores {
   claim every attempt: Outcome { result.best_beside(attempt) is none }
 
   Scores { bests: [] }
+}
+
+// Takes each blur by its setup's code, and judges it afresh, so that a save can't claim a score.
+pub fn Scores.of(blurs: Map<Text, Blur>) -> Scores {
+  var scores = Scores()
+  for code, blurred in blurs {
+    chosen = Setup.read(code) else continue
+    people = crowd.invent(chosen.crowd_number, chosen.crowd_size)
+    scores.note(Puzzle { people, visible: chosen.visible, goal: chosen.goal }.outcome(blurred))
+  }
+
+  scores
 }
 
 fn is_same_puzzle(a: Outcome, b: Outcome) -> Bool {
