@@ -1,4 +1,4 @@
-import test_tabs { BrowserTab, css }
+import test_tabs { BrowserTab, css, open_tab, role, wait }
 import ./reading {
   count_hiding, count_huddles, headline, huddle_labels, meter, open_twelve, press_all,
 }
@@ -107,4 +107,17 @@ test "a student's blur is judged by the size that's chosen" {
   expect headline(tab) == "5 of 12 still need more company"
   tab.click("At least 8")
   expect headline(tab) == "12 of 12 still need more company"
+}
+
+test "a keyboard can read the first age's count, and pressing it changes nothing" {
+  tab = open_tab("/?lesson=1-48-3-age")
+  press_all(tab, ["Your turn", "Widen all bands"])
+  earlier = huddle_labels(tab)
+  tab.press_in("Start a band at 21", "shift+tab")
+  expect tab.is_focused("The first band starts at 20")
+  wait(1s)
+  expect tab.texts(role(:tooltip)) == ["1 person"]
+
+  tab.press("enter")
+  expect huddle_labels(tab) == earlier
 }
