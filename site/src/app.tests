@@ -1,5 +1,7 @@
 import test_tabs { css, open_tab, wait }
-import ./reading { count_hiding, count_huddles, drawn_with, headline, huddle_labels, open_twelve }
+import ./reading {
+  count_hiding, count_huddles, drawn_with, headline, huddle_labels, open_twelve, press_all,
+}
 import ./scene { Chapter }
 
 with test_tabs
@@ -115,4 +117,16 @@ test "in a real browser, only the one who's alone has their collar up" {
   collars = tab.bounding_boxes(css(".figure .collar"))
   mouths = tab.bounding_boxes(css(".figure .mouth"))
   expect List.filled_by(12, id => id).filter(id => collars[id].y < mouths[id].y) == [5]
+}
+
+// The records say what the floor's tooltips do, and an icon's tooltip is only its name.
+test "a keyboard can reach every tooltip that has something to tell" {
+  tab = open_tab("/?lesson=1-12-3-neighborhood-pet-hobby-age")
+  press_all(tab, ["Show the records", "Follow Vera", "Your turn", "Start from the page's blur"])
+  telling = "[data-tip]:not(.floor *, button.icon)"
+  expect tab.count(css(telling)) > 0
+  for chapter in Chapter.all {
+    tab.click(chapter.title)
+    expect tab.texts(css("{telling}:not(button:enabled), {telling}[tabindex='-1']")) == []
+  }
 }
