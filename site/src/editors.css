@@ -39,7 +39,9 @@
   opacity: 1;
 }
 
-.value:enabled:hover { background: color-mix(in srgb, var(--fact-ink) 15%, transparent) }
+.value:not([aria-disabled="true"]):hover {
+  background: color-mix(in srgb, var(--fact-ink) 15%, transparent);
+}
 .value:enabled[aria-pressed="true"] { background: var(--fact-ink); color: var(--card) }
 .is-choosing .tile { border-style: dashed; border-color: var(--fact-ink) }
 .emoji { font-size: 19px }

@@ -50,6 +50,7 @@ fn age_action(tile: Tile) -> Text {
   if tile.starts_group { "Join {age} to the band before" } else { "Start a band at {age}" }
 }
 
+// The first age can't be pressed, but still takes the focus, so that a keyboard can read its count.
 pub view AgeEditor() {
   live all = tiles_for(attempt.outcome, :age)
 
@@ -60,8 +61,8 @@ pub view AgeEditor() {
           class="plain value"
           aria-label={age_action(tile)}
           data-tip={tile.census()}
-          disabled={tile.value == 0}
-          on.click={attempt.press_age(tile.value)}
+          aria-disabled={tile.value == 0}
+          on.click={if tile.value > 0 { attempt.press_age(tile.value) }}
         >
           {Fact.age.value_name(tile.value)}
           <Census tile={tile} among={@all}/>
