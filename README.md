@@ -24,7 +24,7 @@ The files are in site/src.
 - **Blurring a fact never splits a huddle,** or leaves anyone with less company (huddles.stet). An age band never has a gap, and combining or cutting changes no other group (blur.stet). The scissors, a cut, and going back to another blur can split a huddle, since they take blur away.
 - **The headline declares success only when every huddle has the chosen size,** and in Blur and Your turn it always does then (scene.stet). After a success, nobody's visible facts fit them alone (puzzle.stet).
 - **Success always comes with the words "It doesn't guarantee anonymity."** No headline says "anonymous", "anonymity", "safe", "private" or "protect", and the line under it names anonymity only in that caveat. A leak that misses is put down to luck, and never called a success (verdict.stet).
-- **The headline's counts are exact:** how many are alone, how many need more company, and how many a leak gives away (verdict.stet).
+- **The headline's counts are exact:** how many are alone, how many need more company, the size that a success names, and how many a leak gives away (verdict.stet). The catch sounds its alarm just when the leak gives someone away (scene.stet).
 - **The page's plan always finishes, with every huddle at the chosen size,** for any crowd of up to 96 that has that many people. It starts from the exact facts, only ever blurs, and stops at its first success (planner.stet).
 - **The meter's figure is the share of differences that blurring has hidden,** rounded up to a tenth of a percent. Two people who differ in one visible fact make one difference. It's 0 for exact facts, is above 0 once any difference is hidden, and never falls as facts are blurred (detail.stet, against a separate count in pairs.stet).
 - **A student's best score is the lowest of the successes that were noted** for the same people, facts and size. A tie keeps the earlier one, and other puzzles don't disturb it (scores.stet).
@@ -34,7 +34,7 @@ The files are in site/src.
 ## Where the proofs stop
 
 - They cover plain functions, and not the page's state or views. That each chapter is given the chosen puzzle and the right blur, that each attempt is noted, and that the answers are drawn, is only tested.
-- Only the plan is proved to finish without a panic. The other claims are about calls that return.
+- The plan, the huddles and the headline are proved to finish without a panic, apart from the meter's arithmetic, which is checked at run time. The other claims are about calls that return.
 - That a puzzle has at most 96 people, and no fewer than the chosen size, is checked at run time as it's made. Every size that the page offers is proved to pass.
 
 ## What's only tested

@@ -1,5 +1,6 @@
 // The lesson's chapters, and how each one judges the blur that it shows.
 import ./blur { Blur }
+import ./detail
 import ./exhibit { Exhibit }
 import ./huddles { gather }
 import ./leaks { Leak }
@@ -16,6 +17,8 @@ pub table Chapter | title: Str  | invitation: Str {
 }
 
 pub fn Chapter.outcome(self, chosen: Puzzle, blurred: Blur) -> Outcome {
+  claim terminates
+  claim never panics except [detail.lost, prelude.Slice.sum]  // Those do the meter's arithmetic.
   claim result.people == chosen.people
   claim result.lens.visible == chosen.visible and result.lens.blur == blurred
   claim result.goal == if self == :revealing { 2 } else { chosen.goal }
@@ -29,6 +32,14 @@ pub fn Chapter.outcome(self, chosen: Puzzle, blurred: Blur) -> Outcome {
 }
 
 pub fn Chapter.judge(self, outcome: Outcome, leak: Leak) -> Verdict {
+  claim terminates
+  claim never panics
+
+  // The catch never says that a leak misses while it gives someone away.
+  claim if self == :leaking {
+    (result.tone == :alarmed) == (leak.count_given_away(outcome.huddles) > 0)
+  }
+
   match self {
     :revealing => verdict.on_revealing(outcome)
     :blurring | :by_hand => verdict.on_blurring(outcome)

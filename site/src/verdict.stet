@@ -70,7 +70,9 @@ pub fn on_blurring(outcome: Outcome) -> Verdict {
     == every huddle in outcome.huddles { huddle.size() >= outcome.goal }
 
   spec short = members_of_small_huddles(outcome.huddles, outcome.goal)
-  claim if result.tone != :success {
+  claim if result.tone == :success {
+    result.headline.ends_with(", {outcome.goal} or more to a huddle")
+  } else {
     result.tone == :alarmed and result.headline.starts_with("{short} of {outcome.people.size} ")
   }
 
