@@ -40,9 +40,10 @@ The files are in site/src.
 ## What's only tested
 
 - That each chapter judges the chosen crowd, facts and size. The tested claims in chapters.stet check it after each event of every page test.
-- That the other prose promises no anonymity. promises.tests searches the source for words such as "anonymous", "safe" and "guarantee", outside three disclaimers. A promise in other words would get past it, except in a verdict, each kind of which verdict.tests reads in full.
+- That the other prose promises no anonymity. promises.tests searches the source and the styles for words such as "anonymous", "safe" and "guarantee", outside three disclaimers. A promise in other words would get past it, except in a verdict, each kind of which verdict.tests reads in full.
 - Your turn's rugs, faces, headline, meter and best score, against a plain model, on generated crowds, presses and reloads and on one crowd of 96 (chapters.tests, model.tests). Blur and The catch are read back on generated crowds too.
-- Which moves the plan picks, and how wide the bands become.
+- Which moves the plan picks, how wide the bands become, and that what's said of each step is true of the crowd (wording.tests).
+- That two people's tags and records match just where their blurred facts do (records.tests).
 - That people stand on their own rug, and that rugs don't overlap. The labels, the records, the leaks' pins and the raised collar are read back for twelve people, against answers that were worked out by hand.
 - Saving a student's work, and carrying on when a save is damaged or the storage is full.
 - The controls, Undo, the playback, the link and the fit on a phone.

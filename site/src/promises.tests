@@ -3,6 +3,7 @@
 
 const sources: [(Str, Str)] = embed "../src/"
 const shell: Str = embed "../index.html"
+const styles: Str = embed "../style.css"
 
 const risky_words: List<Text> = [
   "anonym", "guarantee", "safe", "secure", "privat", "privacy", "protect", "identif", "traceable",
@@ -31,11 +32,12 @@ fn risky_lines(source: Str) -> List<Text> {
 
 test "the page speaks of anonymity or safety only to disclaim it" {
   expect sources.any(((name, _)) => name == "appendix.stet")
+  expect sources.any(((name, _)) => name == "stage.css")
   for (name, source) in sources {
-    if name.ends_with(".stet") { expect risky_lines(source) == [] }
+    if not name.ends_with(".tests") { expect risky_lines(source) == [] }
   }
 
-  expect risky_lines(shell) == []
+  expect risky_lines(shell) == [] and risky_lines(styles) == []
 }
 
 test "a promise is noticed, even beside a disclaimer" {
