@@ -12,16 +12,27 @@ Press a face to follow someone. The records under the lesson show the crowd as a
 It's written in Stet, whose pages are experimental, and has only been tried in Chromium. These need Node 22.15 or later:
 
     stet run --watch    # serves the page, and prints its address
-    stet test           # runs the tests in about two minutes, and a few need Chromium
+    stet test           # runs the tests in about three minutes, and a few need Chromium
     stet prove          # proves the claims
     stet release        # writes the site to site/dist
+
+## Questions for the owner
+
+The spec doesn't settle these.
+
+- **Should a larger size always build on a smaller one's blur?** Each size has its own plan, so choosing a larger one can split huddles, even during a playback, and can lower the meter. Crowd 12, with 48 people and every fact, loses 56.1% at size 2 and 55.4% at size 3. Carrying on from the smaller size's blur would rule that out, but would change the scores to beat.
+- **Should a student's work outlast their tab?** It doesn't, so that the next student at a shared computer starts afresh. Keeping it would need a way to erase it.
+- **Should the page say when it can't be beaten?** It asks "Can you lose less?" even then, as for crowd 1 with 12 people, pets and size 3. Knowing would take a search of all the blurs.
+- **Should the page's blur count as the student's?** "Start from the page's blur" earns a tie at once, which replaces a worse best of their own.
+- **Should that button, "Start over" and "Restore" leave alone the facts that are switched off?** They replace the blur of all four, so bands that were made earlier can go unnoticed. Undo brings them back.
+- **Should "New crowd" have a way back?** Only the old crowd's link returns to it, and to the scores that were set on it.
 
 ## The rules, and what's proved
 
 The files are in site/src.
 
 - **People share a huddle exactly when all their visible facts match,** as those are blurred. Everyone is in just one huddle, nobody is counted twice, and switching a fact on never joins two huddles (huddles.stet).
-- **Blurring a fact never splits a huddle,** or leaves anyone with less company (huddles.stet). An age band never has a gap, and combining or cutting changes no other group (blur.stet). The scissors, a cut, and going back to another blur can split a huddle, since they take blur away.
+- **Blurring a fact never splits a huddle,** or leaves anyone with less company (huddles.stet). An age band never has a gap, and combining or cutting changes no other group (blur.stet). The scissors, a cut, going back to another blur, and the page's plan for another size can split a huddle, since they take blur away.
 - **The headline declares success only when every huddle has the chosen size,** and in Blur and Your turn it always does then (scene.stet). After a success, nobody's visible facts fit them alone (puzzle.stet).
 - **Success always comes with the words "It doesn't guarantee anonymity."** No headline says "anonymous", "anonymity", "safe", "private" or "protect", and the line under it names anonymity only in that caveat. A leak that misses is put down to luck, and never called a success (verdict.stet).
 - **The headline's counts are exact:** how many are alone, how many need more company, the size that a success names, and how many a leak gives away (verdict.stet). The catch sounds its alarm just when the leak gives someone away (scene.stet).
