@@ -7,7 +7,7 @@ A lesson about privacy, on one web page. An invented crowd splits into huddles a
 3. **Your turn.** Try to lose less. Press two categories to combine them, the scissors to take one out, and an age to join or cut a band there. The page's method is shortsighted on purpose, so it can often be beaten, though not always.
 4. **The catch.** See a sweater's color, or a secret that a whole huddle shares, give people away all the same.
 
-Press a face to follow someone. The records under the lesson show the crowd as a table. The address holds the crowd, the facts and the size, so a class can share a puzzle by its link. A student's own blur and best scores are kept until their tab is closed, and other tabs don't see them. A reload forgets only the steps that Undo could take back.
+Press a face to follow someone. The records under the lesson show the crowd as a table. The address holds the crowd, the facts and the size, so a class can share a puzzle by its link.
 
 It's written in Stet, whose pages are experimental, and has only been tried in Chromium. These need Node 22.15 or later:
 
@@ -16,16 +16,16 @@ It's written in Stet, whose pages are experimental, and has only been tried in C
     stet prove          # proves the claims
     stet release        # writes the site to site/dist
 
-## Questions for the owner
+## How it behaves
 
-The spec doesn't settle these.
-
-- **Should a larger size always build on a smaller one's blur?** Each size has its own plan, so choosing a larger one can split huddles, even during a playback, and can lower the meter. Crowd 12, with 48 people and every fact, loses 56.1% at size 2 and 55.4% at size 3. Carrying on from the smaller size's blur would rule that out, but would change the scores to beat.
-- **Should a student's work outlast their tab?** It doesn't, so that the next student at a shared computer starts afresh. Keeping it would need a way to erase it.
-- **Should the page say when it can't be beaten?** It asks "Can you lose less?" even then, as for crowd 1 with 12 people, pets and size 3. Knowing would take a search of all the blurs.
-- **Should the page's blur count as the student's?** "Start from the page's blur" earns a tie at once, which replaces a worse best of their own.
-- **Should that button, "Start over" and "Restore" leave alone the facts that are switched off?** They replace the blur of all four, so bands that were made earlier can go unnoticed. Undo brings them back.
-- **Should "New crowd" have a way back?** Only the old crowd's link returns to it, and to the scores that were set on it.
+- **The page's plan for a size carries on from its plan for the size below,** and adds steps until its first success, or none if the huddles are large enough already. So a numbered step shows the same blur at every size whose plan reaches it. The headline judges the chosen size at every step.
+- **Someone who's at the end of the plan stays at the end** when they choose another size.
+- **The page's own blur isn't a student's score.** A blur is the page's own when every fact that's switched on has the same groups or bands as at the end of the plan for the chosen size, however it was reached. The scoreboard says so while it's showing. A different blur that loses as much ties.
+- **The page doesn't search for whether it can be beaten,** and its challenge says that it can't always be done.
+- **A student's work lasts as long as their tab,** and their blur follows them to another link in that tab. Other tabs don't see it. A reload forgets only the steps that Undo could take back.
+- **"Start over", "Restore" and "Start from the page's blur" replace the blur of all four facts,** and Undo brings it back.
+- **The way back from "New crowd" is the old crowd's link.**
+- **All of a followed person's card can be read on a phone,** without scrolling sideways or shrinking the faces.
 
 ## The rules, and what's proved
 
