@@ -102,3 +102,11 @@ test "the narration doesn't call the two commonest pets the rarest" {
   expect tab.texts(css(".narration"))
     == ["Step 16 of 16. The two rarest groups of pets are combined into “Dog or Cat”."]
 }
+
+test "a larger size doesn't win back detail that a smaller one lost" {
+  tab = open_tab("/?lesson=14-48-6-neighborhood-pet")
+  for target in ["Blur", "Skip to the end"] { tab.click(target) }
+  earlier = (meter(tab), huddle_labels(tab))
+  tab.click("At least 7")
+  expect (meter(tab), huddle_labels(tab)) == earlier
+}
