@@ -161,13 +161,26 @@ pub proof fn blurring_never_splits_a_huddle(people: [Person], lens: Lens, move: 
     }
   }
 
-  blurred = Lens { ..lens, blur: lens.blur.after(move) }
-  prove every huddle in gather(people, lens) {
-    every person in huddle.members { people.has(person) and blurred.alike(huddle.first(), person) }
+  blurrier_never_splits_a_huddle(people, lens, Lens { ..lens, blur: lens.blur.after(move) })
+}
+
+// The same goes for a blur that's any number of moves further on.
+pub proof fn blurrier_never_splits_a_huddle(people: [Person], lens: Lens, blurrier: Lens) {
+  require blurrier.visible == lens.visible and blurrier.blur.covers(lens.blur)
+  claim every huddle in gather(people, lens) {
+    any wider in gather(people, blurrier) {
+      every person in huddle.members { wider.members.has(person) }
+    }
   }
 
   prove every huddle in gather(people, lens) {
-    any wider in gather(people, blurred) { wider.members.has(huddle.first()) }
+    every person in huddle.members {
+      people.has(person) and blurrier.alike(huddle.first(), person)
+    }
+  }
+
+  prove every huddle in gather(people, lens) {
+    any wider in gather(people, blurrier) { wider.members.has(huddle.first()) }
   }
 }
 

@@ -45,6 +45,46 @@ pub fn plan(puzzle: Puzzle) -> Plan {
   Plan { puzzle, moves, blurs }
 }
 
+// A larger size's plan has every step of a smaller one's, and each shows the same blur.
+pub proof fn a_larger_size_carries_on(smaller: Puzzle, larger: Puzzle, step: Int) {
+  require smaller == Puzzle { ..larger, goal: smaller.goal } and smaller.goal <= larger.goal
+  require 0 <= step < plan(smaller).blurs.size
+  claim plan(larger).blurs.get(step) == plan(smaller).blurs[step]
+
+  if step > 0 { a_larger_size_carries_on(smaller, larger, step - 1) }
+}
+
+// This is the harm: choosing a larger size, at any step or at the end, and seeing a huddle break
+// apart or the meter fall.
+pub proof fn a_larger_size_takes_no_blur_away(smaller: Puzzle, larger: Puzzle, from: Int, to: Int) {
+  require smaller == Puzzle { ..larger, goal: smaller.goal } and smaller.goal <= larger.goal
+  require 0 <= from < plan(smaller).blurs.size and from <= to < plan(larger).blurs.size
+
+  spec earlier = smaller.lens(plan(smaller).blurs[from])
+  spec later = larger.lens(plan(larger).blurs[to])
+  claim every huddle in gather(smaller.people, earlier) {
+    any wider in gather(larger.people, later) {
+      every person in huddle.members { wider.members.has(person) }
+    }
+  }
+
+  claim if detail.lost(smaller.people, earlier) returns was {
+    if detail.lost(larger.people, later) returns now { now >= was }
+  }
+
+  a_larger_size_carries_on(smaller, larger, from)
+  later_steps_are_blurrier(plan(larger), from, to)
+  huddles.blurrier_never_splits_a_huddle(larger.people, earlier, later)
+  detail.blurring_never_lowers_the_meter(larger.people, earlier, later.blur)
+}
+
+proof fn later_steps_are_blurrier(steps: Plan, from: Int, to: Int) {
+  require 0 <= from <= to < steps.blurs.size
+  claim steps.blurs[to].covers(steps.blurs[from])
+
+  if from < to { later_steps_are_blurrier(steps, from, to - 1) }
+}
+
 fn needs_more(puzzle: Puzzle, blurred: Blur) -> Bool {
   count_exposed(puzzle.people, puzzle.lens(blurred), puzzle.goal) != 0
 }

@@ -43,3 +43,17 @@ test "a cheap move comes before a costly one that helps little" {
   expect moves([:neighborhood, :pet], 2)
     == [Move.combine(:pet, 1, 2), Move.combine(:neighborhood, 1, 0)]
 }
+
+test "each size's plan begins with the plan for the size below" (
+  number: CrowdNumber,
+  hidden: [Bool; 4],
+) {
+  visible = Fact.all.filter(fact => not hidden[Int(fact)])
+  people = crowd.invent(number, 12 + number % 20)
+  var below = List<Move>()
+  for goal in 2..=8 {
+    steps = plan(Puzzle { people, visible, goal }).moves
+    expect steps.starts_with(below)
+    below = steps
+  }
+}
