@@ -1,6 +1,6 @@
-import test_tabs { css, open_tab, role, wait }
+import test_tabs { BrowserTab, css, open_tab, role, wait }
 import ./reading {
-  count_hiding, count_huddles, drawn_with, headline, huddle_labels, meter, open_twelve,
+  count_hiding, count_huddles, drawn_with, headline, huddle_labels, meter, open_twelve, press_all,
 }
 
 with test_tabs
@@ -109,4 +109,31 @@ test "a larger size doesn't win back detail that a smaller one lost" {
   earlier = (meter(tab), huddle_labels(tab))
   tab.click("At least 7")
   expect (meter(tab), huddle_labels(tab)) == earlier
+}
+
+// Gives a text such as "Step 2 of 5.", or none before the first step.
+fn place(tab: BrowserTab) -> Text? { tab.texts(css(".narration strong")).first()?.trim() }
+
+test "the end of the plan moves on with the size, until the huddles are large enough already" {
+  tab = open_tab("/?lesson=14-48-2-neighborhood-pet")
+  press_all(tab, ["Blur", "Skip to the end"])
+  expect place(tab) == "Step 5 of 5." and count_huddles(tab) == 10 and meter(tab) == "11.6%"
+  for goal in 3..=8 {
+    tab.click("At least {goal}")
+    expect place(tab) == "Step 8 of 8." and count_huddles(tab) == 4 and meter(tab) == "39.7%"
+    expect headline(tab) == "Everyone has company, {goal} or more to a huddle"
+  }
+}
+
+test "partway through the plan, a larger size changes only the judgment" {
+  tab = open_tab("/?lesson=14-48-3-neighborhood-pet")
+  tab.click("Blur")
+  for _ in 0..5 { tab.click("Step forward") }
+  expect count_huddles(tab) == 10 and meter(tab) == "11.6%"
+  expect headline(tab) == "4 of 48 still need more company"
+
+  earlier = huddle_labels(tab)
+  tab.click("At least 7")
+  expect place(tab) == "Step 5 of 8." and huddle_labels(tab) == earlier and meter(tab) == "11.6%"
+  expect headline(tab) == "37 of 48 still need more company"
 }

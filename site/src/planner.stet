@@ -32,12 +32,13 @@ pub fn plan(puzzle: Puzzle) -> Plan {
 
   // It blurs no further once everyone has company.
   claim every i in 0..result.moves.size { needs_more(puzzle, result.blurs[i]) }
+  claim every i, move in result.moves { move == step_from(puzzle, result.blurs[i]) }
 
   var moves = List<Move>(), blurs: List<Blur> = [Blur.exact()]
   while needs_more(puzzle, blurs[moves.size]) {
     decreases blurs[moves.size].sharpness()
 
-    move = best_move(puzzle, blurs[moves.size])
+    move = step_from(puzzle, blurs[moves.size])
     blurs.push(blurs[moves.size].after(move))
     moves.push(move)
   }
@@ -87,6 +88,16 @@ proof fn later_steps_are_blurrier(steps: Plan, from: Int, to: Int) {
 
 fn needs_more(puzzle: Puzzle, blurred: Blur) -> Bool {
   count_exposed(puzzle.people, puzzle.lens(blurred), puzzle.goal) != 0
+}
+
+// A step works toward the smallest size that isn't met yet, whichever size was chosen. That's how
+// each size's plan comes to carry on from the plan for the size below.
+fn step_from(puzzle: Puzzle, blurred: Blur) -> Move {
+  proved require needs_more(puzzle, blurred)
+
+  sizes = gather(puzzle.people, puzzle.lens(blurred)).map(huddle => huddle.size())
+  smallest = sizes.min() else panic("someone needs company, so there's a huddle")
+  best_move(Puzzle { ..puzzle, goal: smallest + 1 }, blurred)
 }
 
 // Returns the move that buys the most company for the detail that it costs.

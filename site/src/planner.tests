@@ -44,16 +44,38 @@ test "a cheap move comes before a costly one that helps little" {
     == [Move.combine(:pet, 1, 2), Move.combine(:neighborhood, 1, 0)]
 }
 
-test "each size's plan begins with the plan for the size below" (
+test "each size's plan begins with the plan for the size below, and adds its own best moves" (
   number: CrowdNumber,
   hidden: [Bool; 4],
 ) {
   visible = Fact.all.filter(fact => not hidden[Int(fact)])
   people = crowd.invent(number, 12 + number % 20)
-  var below = List<Move>()
+  var expected = List<Move>(), blurred = Blur.exact()
   for goal in 2..=8 {
-    steps = plan(Puzzle { people, visible, goal }).moves
-    expect steps.starts_with(below)
-    below = steps
+    puzzle = Puzzle { people, visible, goal }
+    while not puzzle.outcome(blurred).is_success() {
+      move = best_move(puzzle, blurred)
+      blurred = blurred.after(move)
+      expected.push(move)
+    }
+
+    expect plan(puzzle).moves == expected
   }
+}
+
+// The number of steps and the tenths of a percent lost, for each size from 2 to 8.
+fn endings(number: CrowdNumber, visible: List<Fact>) -> List<(Int, Int)> {
+  List.filled_by(7, above => {
+    puzzle = Puzzle { people: crowd.invent(number, 48), visible, goal: 2 + above }
+    steps = plan(puzzle)
+    (steps.moves.size, puzzle.outcome(steps.answer()).lost)
+  })
+}
+
+test "a size that's met already adds no steps" {
+  expect endings(12, Fact.all.list()) == List.filled(2, (15, 561)) + List.filled(5, (16, 703))
+}
+
+test "the scores to beat rise with the size" {
+  expect endings(1, [:pet, :age]).map(ending => ending.1) == [173, 320, 320, 442, 710, 710, 710]
 }
