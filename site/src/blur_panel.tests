@@ -137,3 +137,11 @@ test "partway through the plan, a larger size changes only the judgment" {
   expect place(tab) == "Step 5 of 8." and huddle_labels(tab) == earlier and meter(tab) == "11.6%"
   expect headline(tab) == "37 of 48 still need more company"
 }
+
+test "someone who came to the end by choosing a smaller size stays at the end" {
+  tab = open_tab("/?lesson=14-48-3-neighborhood-pet")
+  press_all(tab, ["Blur", "Skip to the end", "Step back", "At least 2"])
+  expect place(tab) == "Step 5 of 5."
+  tab.click("At least 3")
+  expect place(tab) == "Step 8 of 8."
+}
