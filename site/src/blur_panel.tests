@@ -1,4 +1,8 @@
 import test_tabs { BrowserTab, css, open_tab, role, wait }
+import ./crowd { CrowdNumber }
+import ./detail
+import ./planner
+import ./puzzle { Goal, Puzzle }
 import ./reading {
   count_hiding, count_huddles, drawn_with, headline, huddle_labels, meter, open_twelve, press_all,
 }
@@ -144,4 +148,52 @@ test "someone who came to the end by choosing a smaller size stays at the end" {
   expect place(tab) == "Step 5 of 5."
   tab.click("At least 3")
   expect place(tab) == "Step 8 of 8."
+}
+
+type Press = forward | back | skip | choose(Goal)
+type Presses = List<Press> where it.size <= 12
+
+test "the step and its blur follow any presses of the player and the sizes" (
+  number: CrowdNumber,
+  presses: Presses,
+) {
+  set_time_limit(120s)
+  var puzzle = Puzzle { people: crowd.invent(number, 12), visible: [:pet, :age], goal: 8 }
+  tab = open_tab("/?lesson={number}-12-8-pet-age")
+  press_all(tab, ["Blur", "Skip to the end", "Step back"])
+
+  // Every size shows some step of the largest size's plan.
+  blurs = planner.plan(puzzle).blurs
+  var last = blurs.size - 1, step = last - 1
+  for press in presses {
+    match press {
+      :forward if step < last => {
+        tab.click("Step forward")
+        step += 1
+      }
+      :back if step > 0 => {
+        tab.click("Step back")
+        step -= 1
+      }
+      :skip if step < last => {
+        tab.click("Skip to the end")
+        step = last
+      }
+      :choose(goal) => {
+        tab.click("At least {goal}")
+        was_at_end = step == last
+        puzzle = Puzzle { ..puzzle, goal }
+        last =
+          blurs.find_where(blurred => puzzle.outcome(blurred).is_success()) else panic("no end")
+        step = if was_at_end { last } else { min(step, last) }
+      }
+      else => continue
+    }
+
+    expected = puzzle.outcome(blurs[step])
+    expect place(tab) == if step == 0 { none } else { "Step {step} of {last}." }
+    expect meter(tab) == detail.percent(expected.lost)
+    expect count_huddles(tab) == expected.huddles.size
+    expect tab.is_visible(css(".verdict.is-success")) == (step == last)
+  }
 }
