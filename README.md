@@ -19,7 +19,7 @@ It's written in Stet, whose pages are experimental, and has only been tried in C
 ## How it behaves
 
 - **The page's plan for a size carries on from its plan for the size below,** and adds steps until its first success, or none if the huddles are large enough already. So a numbered step shows the same blur at every size whose plan reaches it. The headline judges the chosen size at every step.
-- **Someone who's at the end of the plan stays at the end** when they choose another size.
+- **Someone who's at the end of the plan stays at the end** when they choose another size, even if it was a smaller size that brought them there. Someone who hasn't taken a step stays at the start, even if the plan has no steps.
 - **The page's own blur isn't a student's score.** A blur is the page's own when every fact that's switched on has the same groups or bands as at the end of the plan for the chosen size, however it was reached. The scoreboard says so while it's showing. A different blur that loses as much ties.
 - **The page doesn't search for whether it can be beaten,** and its challenge says that it can't always be done.
 - **A student's work lasts as long as their tab,** and their blur follows them to another link in that tab. Other tabs don't see it. A reload forgets only the steps that Undo could take back.

@@ -197,3 +197,11 @@ test "the step and its blur follow any presses of the player and the sizes" (
     expect tab.is_visible(css(".verdict.is-success")) == (step == last)
   }
 }
+
+test "someone who's told to ask for larger huddles sees their plan from the start" {
+  tab = open_tab("/?lesson=1-48-3-neighborhood")
+  tab.click("Blur")
+  expect tab.has_text(role(:tabpanel), "large enough already")
+  tab.click("At least 8")
+  expect meter(tab) == "0.0%" and tab.is_visible("Blur the facts")
+}

@@ -1,5 +1,6 @@
 // The choice of how large every huddle has to be.
 import ./lesson
+import ./playback
 import ./puzzle { largest_goal, smallest_goal }
 
 pub view GoalPicker() {
@@ -11,7 +12,7 @@ pub view GoalPicker() {
           class="small"
           aria-label="At least {goal}"
           aria-pressed={goal == lesson.goal}
-          on.click={lesson.set_goal(goal)}
+          on.click={playback.choose_goal(goal)}
         >
           "{goal}"
         </button>

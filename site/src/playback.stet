@@ -2,6 +2,7 @@
 import ./exhibit { Exhibit }
 import ./lesson
 import ./planner
+import ./puzzle { Goal }
 
 // Someone who's at the end stays there when they choose another size, so they can compare answers.
 type Position = step(Int) | end
@@ -17,6 +18,13 @@ pub live shown = @plan.blurs[@step]
 
 pub fn go_to(number: Int) {
   @position = if number >= @last_step { :end } else { :step(max(number, 0)) }
+}
+
+pub fn choose_goal(size: Goal) {
+  // A shorter plan may have brought them to its end. Someone who hasn't begun stays at the start,
+  // even of a plan with no steps.
+  if @position != :step(0) { go_to(@step) }
+  lesson.set_goal(size)
 }
 
 pub fn rewind() { @position = :step(0) }
