@@ -2,7 +2,8 @@ import test_tabs { BrowserTab, css, open_tab, wait }
 import ./crowd { AgeValue, CategoryValue, CrowdNumber }
 import ./facts { Fact }
 import ./model { Marks, Model }
-import ./puzzle { Goal }
+import ./planner
+import ./puzzle { Goal, Puzzle }
 import ./reading { count_huddles, headline, huddle_labels, meter, press_all }
 
 with test_tabs
@@ -12,6 +13,7 @@ type Step =
   | take_out(Fact, CategoryValue)
   | press_age(AgeValue)
   | widen
+  | copy_the_page
   | undo
   | choose(Goal)
   | switch(Fact)
@@ -62,6 +64,11 @@ fn Lesson.take_step(edit self, step: Step) {
       @tab.click("Widen all bands")
       @model.marks.widen()
     }
+    :copy_the_page
+        if not shows.is_empty() and not @tab.is_disabled("Start from the page's blur") => {
+      @tab.click("Start from the page's blur")
+      @model.marks = @pages_marks()
+    }
     :undo if not shows.is_empty() => {
       @model.marks = @undone_to.pop() else return
       @tab.click("Undo")
@@ -85,13 +92,14 @@ fn Lesson.take_step(edit self, step: Step) {
     else => return
   }
 
-  changed = Fact.all.any(fact => {
-    List
-      .filled_by(fact.value_count, value => value)
-      .any(value => earlier.count_same(fact, value) != @model.marks.count_same(fact, value))
-  })
+  if not Fact.all.all(fact => earlier.agrees_on(fact, @model.marks)) { @undone_to.push(earlier) }
+}
 
-  if changed { @undone_to.push(earlier) }
+// The model has no planner, so it's told where the page's plan ends.
+fn Lesson.pages_marks(self) -> Marks {
+  puzzle = Puzzle { people: @model.people, visible: @model.visible, goal: @model.goal }
+  answer = planner.plan(puzzle).answer()
+  Marks { by_fact: Fact.all.map(fact => answer.grouping(fact).leaders) }
 }
 
 // A huddle's label begins with its size, or with the name of someone who's alone.
@@ -133,23 +141,41 @@ fn Lesson.compare(edit self) {
   expect @tab.attribute(css("[role=meter]"), "aria-valuenow")?.to_float() == lost
 
   short = @model.count_short()
-  asked = (@model.goal, @model.visible)
   expect @tab.is_visible(css(".verdict.is-success")) == (short == 0)
   if short == 0 {
     expect headline(@tab) == "Everyone has company, {@model.goal} or more to a huddle"
     expect @tab.has_text(css(".verdict"), "It doesn't guarantee anonymity.")
-    @bests[asked] = min(lost, @bests.get(asked) else lost)
   } else {
     expect headline(@tab).starts_with("{short} of {@model.people.size} still need")
   }
 
-  if @model.visible.is_empty() { return }
+  if not @model.visible.is_empty() { @compare_scoreboard() }
+}
+
+fn Lesson.compare_scoreboard(edit self) {
+  pages = Model { ..@model, marks: @pages_marks() }
+  is_pages_own = @model.visible.all(fact => @model.marks.agrees_on(fact, pages.marks))
+  asked = (@model.goal, @model.visible)
+  if @model.count_short() == 0 and not is_pages_own {
+    lost = @model.percent_lost()
+    @bests[asked] = min(lost, @bests.get(asked) else lost)
+  }
+
+  if is_pages_own {
+    expect @tab.is_visible("Restore my best") == @bests.has(asked)
+  }
+
   standing = @tab.texts(css(".scoreboard [role=status]")).join("")
-  if @bests.get(asked) is some(best) and best > 0.0 {
+  to_beat = pages.percent_lost()
+  if to_beat == 0.0 {
+    expect standing == "No blurring is needed. Try larger huddles."
+  } else if is_pages_own {
+    expect standing == "That's the page's own blur, at {to_beat.to_fixed(1)}% lost."
+  } else if @bests.get(asked) is some(best) {
     expect standing.starts_with("Your best")
       and standing.cut('%').0.ends_with(" {best.to_fixed(1)}")
   } else {
-    expect not standing.starts_with("Your best")
+    expect standing.starts_with("The page lost {to_beat.to_fixed(1)}%")
   }
 }
 
@@ -179,7 +205,7 @@ test "the largest crowd agrees with the plain model, through every kind of step"
   both.play([
     :widen, :switch(:hobby), :switch(:neighborhood), :widen, :widen, :combine(:pet, 5, 4),
     :combine(:pet, 2, 3), :combine(:pet, 3, 5), :take_out(:pet, 2), :choose(2), :press_age(39),
-    :undo, :press_age(20), :reload, :choose(8),
+    :undo, :press_age(20), :reload, :choose(8), :copy_the_page,
   ])
 }
 

@@ -20,10 +20,10 @@ pub fn Exhibit.or_better(self, bests: Scores) -> Exhibit {
   claim result == self
     or (result.is_students
       and result.outcome.lost < @outcome.lost
-      and bests.best_beside(@outcome) == result.outcome)
-  claim if bests.best_beside(@outcome) is some(best) { result.outcome.lost <= best.lost }
+      and bests.best_against(@outcome) == result.outcome)
+  claim if bests.best_against(@outcome) is some(best) { result.outcome.lost <= best.lost }
 
-  if bests.best_beside(@outcome) is some(best) and best.lost < @outcome.lost {
+  if bests.best_against(@outcome) is some(best) and best.lost < @outcome.lost {
     return Exhibit { outcome: best, is_students: true }
   }
 

@@ -13,6 +13,11 @@ pub fn Marks.are_same(self, fact: Fact, a: Int, b: Int) -> Bool {
   @by_fact[Int(fact)][a] == @by_fact[Int(fact)][b]
 }
 
+pub fn Marks.agrees_on(self, fact: Fact, other: Marks) -> Bool {
+  values = List.filled_by(fact.value_count, value => value)
+  values.all(a => values.all(b => @are_same(fact, a, b) == other.are_same(fact, a, b)))
+}
+
 pub fn Marks.count_same(self, fact: Fact, value: Int) -> Int {
   marks = @by_fact[Int(fact)]
   marks.count(mark => mark == marks[value])

@@ -62,6 +62,13 @@ pub fn Outcome.is_success(self) -> Bool {
   @exposed == 0
 }
 
+// The facts that are switched off play no part.
+pub fn Outcome.shows_blur(self, other: Blur) -> Bool {
+  claim result == every fact in @lens.visible { @lens.blur.grouping(fact) == other.grouping(fact) }
+
+  @lens.visible.all(fact => @lens.blur.grouping(fact) == other.grouping(fact))
+}
+
 pub fn Outcome.count_alone(self) -> Int {
   claim result == members_of_small_huddles(@huddles, 2)
 

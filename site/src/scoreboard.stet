@@ -17,14 +17,20 @@ var bests: Scores = Scores.of(@saved.value)
 
 fn read_saved() { @bests = Scores.of(@saved.value) }
 
-live best = @bests.best_beside(attempt.outcome)
+live best = @bests.best_against(playback.answer)
+live is_pages_own = attempt.outcome.shows_blur(playback.plan.answer())
 
 // The student's best if it beats the page, and otherwise the page's own blur.
 pub live winner = playback.finished.or_better(@bests)
 
-// This speaks of the student's best, since the blur that's showing may have failed.
-fn standing(yours: Share?, pages: Share) -> Text {
+// Unless the page's own blur is showing, this speaks of the student's best, since the blur that's
+// showing may have failed.
+fn standing(yours: Share?, pages: Share, is_showing_pages: Bool) -> Text {
   if pages == 0 { return "No blurring is needed. Try larger huddles." }
+  if is_showing_pages {
+    return "That's the page's own blur, at {percent(pages)} lost."
+  }
+
   lost = yours else return "The page lost {percent(pages)} of the detail. Can you lose less?"
   if lost == pages { return "Your best ties the page, at {percent(lost)} lost." }
 
@@ -39,7 +45,7 @@ pub view Scoreboard() {
   task keep_score {
     restart on attempt.outcome
 
-    @bests.note(attempt.outcome)
+    @bests.note(attempt.outcome, playback.answer)
     if @best == attempt.outcome {
       (code, blurred) = (lesson.code, attempt.blurred)
       @saved.change(it => it[code] = copy blurred)
@@ -48,7 +54,7 @@ pub view Scoreboard() {
 
   <div class="scoreboard" class.is-ahead={@winner.is_students}>
     <Icon name={icons.trophy}/>
-    <span role="status">{standing(@best?.lost, playback.answer.lost)}</span>
+    <span role="status">{standing(@best?.lost, playback.answer.lost, @is_pages_own)}</span>
     if @best is some(best) and best.lens.blur != attempt.blurred {
       <button
         class="link"

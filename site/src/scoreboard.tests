@@ -1,6 +1,6 @@
 import json
 import test_tabs { BrowserTab, css, open_tab }
-import ./reading { meter, open_twelve, press_all }
+import ./reading { headline, huddle_labels, meter, open_twelve, press_all }
 
 with test_tabs
 
@@ -8,6 +8,8 @@ fn scoreboard(tab: BrowserTab) -> Text { tab.texts(css(".scoreboard [role=status
 
 // The page's bands of 20 years hold 5 and 7 people, which hides 31 of the 66 differences.
 const challenge = "The page lost 47.0% of the detail. Can you lose less?"
+const copied = "That's the page's own blur, at 47.0% lost."
+const worst = "Your best lost 100.0%, to the page's 47.0%."
 const victory = "Your best beats the page, 28.8% to 47.0%!"
 
 fn beat_the_page() -> BrowserTab {
@@ -23,9 +25,9 @@ test "the score improves only with a blur that gives everyone company" {
   expect (tab.attribute(css(".mark"), "style") else "").contains("47%")
 
   press_all(tab, ["Join 40 to the band before", "Join 50 to the band before", "Widen all bands"])
-  expect scoreboard(tab) == "Your best lost 100.0%, to the page's 47.0%."
+  expect scoreboard(tab) == worst
   tab.click("Start a band at 40")
-  expect scoreboard(tab) == "Your best ties the page, at 47.0% lost."
+  expect scoreboard(tab) == copied
   expect not tab.is_visible(css(".is-ahead"))
   tab.click("Start a band at 52")
   expect scoreboard(tab) == victory and tab.is_visible(css(".is-ahead"))
@@ -56,7 +58,11 @@ test "a score doesn't carry over to other facts or another crowd" {
 test "a blur that's showing is scored afresh when the size changes" {
   tab = open_twelve(["Age"])
   press_all(tab, ["Your turn", "Widen all bands", "Widen all bands", "At least 2"])
-  expect scoreboard(tab) == "Your best ties the page, at 22.8% lost."
+  expect scoreboard(tab) == "That's the page's own blur, at 22.8% lost."
+
+  // The page's blur for a size of 3 isn't its blur for a size of 2.
+  press_all(tab, ["At least 3", "Widen all bands", "At least 2"])
+  expect scoreboard(tab) == "Your best lost 47.0%, to the page's 22.8%."
 }
 
 test "there's no score to beat when the exact facts already give everyone company" {
@@ -116,4 +122,58 @@ test "a saved blur that's too sharp, or has a gap in a band, earns no score" {
   tab.reload()
   tab.click("Your turn")
   expect scoreboard(tab) == challenge and tab.is_disabled("Start over")
+}
+
+test "starting from the page's blur is a success, but no score" {
+  tab = open_tab("/?lesson=1-48-3-pet-age")
+  press_all(tab, ["Your turn", "Start from the page's blur"])
+  expect headline(tab) == "Everyone has company, 3 or more to a huddle" and meter(tab) == "32.0%"
+  expect scoreboard(tab) == "That's the page's own blur, at 32.0% lost."
+  tab.reload()
+  press_all(tab, ["Your turn", "Start over"])
+  expect scoreboard(tab) == "The page lost 32.0% of the detail. Can you lose less?"
+  expect not tab.is_visible("Restore my best")
+}
+
+test "the page's blur replaces no worse best, though another that loses as much ties" {
+  tab = open_tab("/?lesson=1-12-3-age")
+  press_all(tab, ["Your turn", "Widen all bands", "Widen all bands", "Widen all bands"])
+  expect scoreboard(tab) == copied
+  tab.click("Widen all bands")
+  expect scoreboard(tab) == worst
+  tab.click("Start from the page's blur")
+  expect scoreboard(tab) == copied
+  tab.click("Restore my best")
+  expect huddle_labels(tab) == ["12 people: Any age"]
+  expect scoreboard(tab) == worst
+
+  tab.click("Start a band at 48")
+  expect scoreboard(tab) == "Your best ties the page, at 47.0% lost."
+  expect not tab.is_visible(css(".is-ahead"))
+  press_all(tab, ["Undo", "Start a band at 41"])
+  expect scoreboard(tab) == "Your best beats the page, 45.5% to 47.0%!"
+}
+
+test "blurring a fact that's switched off doesn't make the page's blur a student's" {
+  tab = open_tab("/?lesson=1-12-3-pet")
+  press_all(tab, ["Your turn", "Dog", "Cat", "Reveal", "Pet", "Age", "Your turn"])
+  press_all(tab, ["Widen all bands", "Widen all bands", "Widen all bands"])
+  expect scoreboard(tab) == copied
+  tab.click("Start over")
+  expect scoreboard(tab) == challenge
+}
+
+test "the page's blur is no score even if it was saved as one, and a worse blur takes its place" {
+  tab = open_tab("/?lesson=1-12-3-age")
+  pages = Blur.exact().after(:widen_ages).after(:widen_ages).after(:widen_ages)
+  tab.store(:tab, "best-blurs", "\{\"1-12-3-age\":{json.encode(pages)}}")
+  tab.reload()
+  tab.click("Your turn")
+  expect scoreboard(tab) == challenge and not tab.is_visible("Restore my best")
+
+  press_all(tab, ["Start from the page's blur", "Widen all bands", "Start over"])
+  expect scoreboard(tab) == worst
+  tab.reload()
+  tab.click("Your turn")
+  expect scoreboard(tab) == worst
 }
