@@ -14,6 +14,8 @@
 button { font-size: inherit }
 
 /* The tiles below mustn't move under a finger when the message changes. */
-@media (width < 440px) {
-  span { min-height: 2lh; align-content: center }
+span { min-height: 2lh; align-content: center }
+
+@media (width < 360px) {
+  span { min-height: 3lh }
 }

@@ -31,7 +31,8 @@ fn standing(yours: Share?, pages: Share, is_showing_pages: Bool) -> Text {
     return "That's the page's own blur, at {percent(pages)} lost."
   }
 
-  lost = yours else return "The page lost {percent(pages)} of the detail. Can you lose less?"
+  lost = yours
+    else return "The page lost {percent(pages)} of the detail. Can you lose less? It can't always be done."
   if lost == pages { return "Your best ties the page, at {percent(lost)} lost." }
 
   if lost < pages {

@@ -7,7 +7,7 @@ with test_tabs
 fn scoreboard(tab: BrowserTab) -> Text { tab.texts(css(".scoreboard [role=status]")).join("") }
 
 // The page's bands of 20 years hold 5 and 7 people, which hides 31 of the 66 differences.
-const challenge = "The page lost 47.0% of the detail. Can you lose less?"
+const challenge = "The page lost 47.0% of the detail. Can you lose less? It can't always be done."
 const copied = "That's the page's own blur, at 47.0% lost."
 const worst = "Your best lost 100.0%, to the page's 47.0%."
 const victory = "Your best beats the page, 28.8% to 47.0%!"
@@ -52,7 +52,7 @@ test "a score counts only for the size that it was set at" {
 test "a score doesn't carry over to other facts or another crowd" {
   tab = beat_the_page()
   press_all(tab, ["Start over", "Reveal", each("Pet", "New crowd"), "Your turn"])
-  expect scoreboard(tab).ends_with("Can you lose less?")
+  expect scoreboard(tab).ends_with("Can you lose less? It can't always be done.")
 }
 
 test "a blur that's showing is scored afresh when the size changes" {
@@ -89,7 +89,7 @@ test "a student's work is there after they've opened another link, but not in an
   press_all(tab, ["Your turn", "Start from the page's blur", "Start a band at 52"])
   tab.visit("/?lesson=2-12-3-age")
   press_all(tab, ["Your turn", "Start over"])
-  expect scoreboard(tab).ends_with("Can you lose less?")
+  expect scoreboard(tab).ends_with("Can you lose less? It can't always be done.")
   tab.visit("/?lesson=1-12-3-age")
   tab.click("Your turn")
   expect scoreboard(tab) == victory
@@ -131,7 +131,8 @@ test "starting from the page's blur is a success, but no score" {
   expect scoreboard(tab) == "That's the page's own blur, at 32.0% lost."
   tab.reload()
   press_all(tab, ["Your turn", "Start over"])
-  expect scoreboard(tab) == "The page lost 32.0% of the detail. Can you lose less?"
+  expect scoreboard(tab)
+    == "The page lost 32.0% of the detail. Can you lose less? It can't always be done."
   expect not tab.is_visible("Restore my best")
 }
 
@@ -176,4 +177,19 @@ test "the page's blur is no score even if it was saved as one, and a worse blur 
   tab.reload()
   tab.click("Your turn")
   expect scoreboard(tab) == worst
+}
+
+test "the tiles stay put under a finger as the scoreboard's message changes" {
+  set_time_limit(120s)
+  tab = open_tab("/?lesson=1-12-3-age")
+  tab.resize(each(320, 360, 440, 600, 1280), 800)
+  tab.click("Your turn")
+  height = tab.bounding_box(css(".scoreboard")).height
+  for target in [
+    "Start from the page's blur", "Widen all bands", "Start from the page's blur",
+    "Start a band at 52", "Start over",
+  ] {
+    tab.click(target)
+    expect tab.bounding_box(css(".scoreboard")).height == height
+  }
 }
