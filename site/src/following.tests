@@ -1,4 +1,4 @@
-import test_tabs { BrowserTab, css }
+import test_tabs { BrowserTab, css, open_tab }
 import ./reading { open_twelve, press_all }
 
 with test_tabs
@@ -33,4 +33,20 @@ test "the records show just what's visible, as it's blurred" {
   expect tab.texts(css("tbody td"))[5..12] == ["1", "Vera", "Station", "Dog", "Baking", "59", "1"]
   tab.click("Follow Vera")
   expect card(tab) == ["Vera is alone", "Station", "Dog", "Baking", "59"]
+}
+
+test "on a phone, all of Mateo's card can be read without scrolling sideways" {
+  set_time_limit(120s)
+  tab = open_tab("/?lesson=1-48-3-neighborhood-pet-hobby-age")
+  tab.set_reduced_motion(true)
+  tab.resize(360, 640)
+  press_all(tab, [css(".figure[data-tip=Mateo]"), "Blur", "Skip to the end"])
+  expect card(tab) == [
+    "Mateo is with 3 others",
+    "Harbor → Harbor, Orchard, Meadow or Pines",
+    "Rabbit → Fish, Rabbit, Parrot or Turtle",
+    "Bowling → Soccer, Baking or Bowling",
+    "55 → Any age",
+  ]
+  expect not tab.overflows_horizontally(css("html, .followed, .followed p"))
 }
