@@ -1,5 +1,6 @@
 import test_tabs { BrowserTab, css, open_tab }
 import ./reading { open_twelve, press_all }
+import ./scene { Chapter }
 
 with test_tabs
 
@@ -49,4 +50,37 @@ test "on a phone, all of Mateo's card can be read without scrolling sideways" {
     "55 → Any age",
   ]
   expect not tab.overflows_horizontally(css("html, .followed, .followed p"))
+}
+
+// Mateo lives at the Harbor, has a rabbit and bowls, so these leave him in five of each fact's six
+// categories. A sixth would shorten that to "Any pet".
+const lengthening: List<Text> = [
+  "Harbor", "Old Town", "Harbor", "Station", "Harbor", "Orchard", "Harbor", "Meadow", "Rabbit",
+  "Cat", "Rabbit", "Fish", "Rabbit", "Parrot", "Rabbit", "Turtle", "Bowling", "Soccer", "Bowling",
+  "Guitar", "Bowling", "Painting", "Bowling", "Knitting", "Widen all bands",
+]
+
+test "on any small screen, the longest card shows whole, and takes no room from the faces" {
+  set_time_limit(120s)
+  (width, height) = each((320, 568), (360, 640), (640, 360), (899, 1100))
+  tab = open_tab("/?lesson=1-12-3-neighborhood-pet-hobby-age")
+  tab.set_reduced_motion(true)
+  tab.click("Your turn")
+  press_all(tab, lengthening)
+  tab.resize(width, height)
+  floor = tab.bounding_box(css(".floor"))
+  press_all(tab, ["Show the records", "Follow Mateo"])
+  expect card(tab)[1] == "Harbor → Harbor, Old Town, Station, Orchard or Meadow"
+
+  for chapter in Chapter.all {
+    tab.click(chapter.title)
+    expect not tab.overflows_horizontally(css("html, .scene, .scene :is(div, h2, p, span)"))
+    for part in tab.bounding_boxes(css(".followed p > *, .followed button")) {
+      expect 0.0 <= part.x and part.x + part.width <= F64(width)
+      expect 0.0 <= part.y and part.y + part.height <= F64(height)
+    }
+  }
+
+  tab.click("Your turn")
+  expect tab.bounding_box(css(".floor")).height == floor.height
 }
