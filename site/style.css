@@ -96,6 +96,10 @@ main { padding: 1rem 1.5rem }
 @media (width < 900px) {
   html { scroll-padding-top: 52svh }
   main { padding: 0.75rem }
+
+  /* This leaves room to scroll anything clear of a followed person's card. */
+  html:has(.followed) { scroll-padding-bottom: 10rem; padding-bottom: 10rem }
+
   .classroom { display: flex; flex-direction: column }
   .masthead h1 { font-size: 1.6rem }
   .masthead svg { width: 38px }

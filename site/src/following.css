@@ -17,8 +17,19 @@ span {
 }
 button { flex: none }
 
-/* A phone has room for one line, which scrolls sideways. */
+/* A phone's scene has no room to spare, so the card lies along the bottom of the screen. There it
+   can grow without shrinking the faces, or moving a control that's under a finger. */
 @media (width < 900px) {
-  .followed { max-width: 100%; font-size: 0.85rem }
-  p { flex-wrap: nowrap; overflow-x: auto; white-space: nowrap }
+  .followed {
+    position: fixed;
+    inset: auto 0 0;
+    justify-content: space-between;
+    padding-block: 0.4rem;
+    border-top: 1px solid var(--border);
+    border-radius: 12px 12px 0 0;
+    background: var(--floor);
+    box-shadow: 0 -4px 14px -6px #4a2a1066;
+    font-size: 0.85rem;
+    line-height: 1.3;
+  }
 }

@@ -1,4 +1,4 @@
-import test_tabs { BrowserTab, css, open_tab }
+import test_tabs { BrowserTab, css, open_tab, wait }
 import ./reading { open_twelve, press_all }
 import ./scene { Chapter }
 
@@ -72,9 +72,11 @@ test "on any small screen, the longest card shows whole, and takes no room from 
   press_all(tab, ["Show the records", "Follow Mateo"])
   expect card(tab)[1] == "Harbor → Harbor, Old Town, Station, Orchard or Meadow"
 
+  // The label of the meter's mark is meant to spill over both sides of its line.
+  boxes = "html, .scene, .scene :is(div, h2, p, span):not(.track, .mark)"
   for chapter in Chapter.all {
     tab.click(chapter.title)
-    expect not tab.overflows_horizontally(css("html, .scene, .scene :is(div, h2, p, span)"))
+    expect not tab.overflows_horizontally(css(boxes))
     for part in tab.bounding_boxes(css(".followed p > *, .followed button")) {
       expect 0.0 <= part.x and part.x + part.width <= F64(width)
       expect 0.0 <= part.y and part.y + part.height <= F64(height)
@@ -83,4 +85,23 @@ test "on any small screen, the longest card shows whole, and takes no room from 
 
   tab.click("Your turn")
   expect tab.bounding_box(css(".floor")).height == floor.height
+}
+
+test "on a phone, the card hides neither the focus nor the end of the page" {
+  set_time_limit(120s)
+  tab = open_tab("/?lesson=1-12-3-neighborhood-pet-hobby-age")
+  tab.set_reduced_motion(true)
+  tab.resize(360, 640)
+  press_all(tab, [css(".figure[data-tip=Mateo]"), "Your turn"])
+  press_all(tab, lengthening)
+  covered = tab.bounding_box(css(".followed"))
+  tab.focus("Undo")
+  for _ in 0..12 {
+    tab.press("tab")
+    expect not tab.bounding_box(css(":focus")).overlaps(covered)
+  }
+
+  tab.scroll_by("Show the records", 0.0, 5000.0)
+  wait(1s)
+  expect not tab.bounding_box("Show the records").overlaps(covered)
 }
