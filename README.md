@@ -12,7 +12,7 @@ Press a face to follow someone. The records under the lesson show the crowd as a
 It's written in Stet, whose pages are experimental, and has only been tried in Chromium. These need Node 22.15 or later:
 
     stet run --watch    # serves the page, and prints its address
-    stet test           # runs the tests in about three minutes, and a few need Chromium
+    stet test           # runs the tests in about five minutes, and a few need Chromium
     stet prove          # proves the claims
     stet release        # writes the site to site/dist
 
@@ -20,31 +20,32 @@ It's written in Stet, whose pages are experimental, and has only been tried in C
 
 - **The page's plan for a size carries on from its plan for the size below,** and adds steps until its first success, or none if the huddles are large enough already. So a numbered step shows the same blur at every size whose plan reaches it. The headline judges the chosen size at every step.
 - **Someone who's at the end of the plan stays at the end** when they choose another size, even if it was a smaller size that brought them there. Someone who hasn't taken a step stays at the start, even if the plan has no steps.
-- **The page's own blur isn't a student's score.** A blur is the page's own when every fact that's switched on has the same groups or bands as at the end of the plan for the chosen size, however it was reached. The scoreboard says so while it's showing. A different blur that loses as much ties.
+- **The page's own blur isn't a student's score.** A blur is the page's own when every fact that's switched on has the same groups or bands as at the end of the plan for the chosen size, however it was reached. The scoreboard says so while it's showing, unless no blurring is needed. A different blur that loses as much ties, and the page's blur for another size counts like any other.
 - **The page doesn't search for whether it can be beaten,** and its challenge says that it can't always be done.
 - **A student's work lasts as long as their tab,** and their blur follows them to another link in that tab. Other tabs don't see it. A reload forgets only the steps that Undo could take back.
 - **"Start over", "Restore" and "Start from the page's blur" replace the blur of all four facts,** and Undo brings it back.
 - **The way back from "New crowd" is the old crowd's link.**
-- **All of a followed person's card can be read on a phone,** without scrolling sideways or shrinking the faces.
+- **All of a followed person's card can be read on a phone,** without scrolling sideways or shrinking the faces. It lies along the bottom of the screen.
 
 ## The rules, and what's proved
 
 The files are in site/src.
 
 - **People share a huddle exactly when all their visible facts match,** as those are blurred. Everyone is in just one huddle, nobody is counted twice, and switching a fact on never joins two huddles (huddles.stet).
-- **Blurring a fact never splits a huddle,** or leaves anyone with less company (huddles.stet). An age band never has a gap, and combining or cutting changes no other group (blur.stet). The scissors, a cut, going back to another blur, and the page's plan for another size can split a huddle, since they take blur away.
+- **Blurring a fact never splits a huddle,** or leaves anyone with less company (huddles.stet). An age band never has a gap, and combining or cutting changes no other group (blur.stet). The scissors, a cut, going back to another blur, and choosing a smaller size can split a huddle, since they take blur away.
 - **The headline declares success only when every huddle has the chosen size,** and in Blur and Your turn it always does then (scene.stet). After a success, nobody's visible facts fit them alone (puzzle.stet).
 - **Success always comes with the words "It doesn't guarantee anonymity."** No headline says "anonymous", "anonymity", "safe", "private" or "protect", and the line under it names anonymity only in that caveat. A leak that misses is put down to luck, and never called a success (verdict.stet).
 - **The headline's counts are exact:** how many are alone, how many need more company, the size that a success names, and how many a leak gives away (verdict.stet). The catch sounds its alarm just when the leak gives someone away (scene.stet).
 - **The page's plan always finishes, with every huddle at the chosen size,** for any crowd of up to 96 that has that many people. It starts from the exact facts, only ever blurs, and stops at its first success (planner.stet).
+- **A larger size's plan has every step of a smaller one's, with the same blur.** So going to the same step of it, a later one or its end never splits a huddle or lowers the meter (planner.stet). That choosing a size lands on such a step is only tested.
 - **The meter's figure is the share of differences that blurring has hidden,** rounded up to a tenth of a percent. Two people who differ in one visible fact make one difference. It's 0 for exact facts, is above 0 once any difference is hidden, and never falls as facts are blurred (detail.stet, against a separate count in pairs.stet).
-- **A student's best score is the lowest of the successes that were noted** for the same people, facts and size. A tie keeps the earlier one, and other puzzles don't disturb it (scores.stet).
+- **A student's best is never the page's own blur,** even if a save holds that. It's the lowest of the other successes that were noted for the same people, facts and size. A tie keeps the earlier one, and neither the page's blur nor another puzzle disturbs it (scores.stet).
 - **The catch's blur has every huddle at the chosen size,** as its words say. It's the student's best if that lost less, and otherwise the page's (exhibit.stet, scene.stet).
 - **A leak gives away just those whom its story says:** whoever has their huddle's only sweater of a color, or everyone in a huddle that agrees on the secret (leaks.stet).
 
 ## Where the proofs stop
 
-- They cover plain functions, and not the page's state or views. That each chapter is given the chosen puzzle and the right blur, that each attempt is noted, and that the answers are drawn, is only tested.
+- They cover plain functions, and not the page's state or views. That each chapter is given the chosen puzzle and the right blur, that each attempt is noted against the end of the page's plan, and that the answers are drawn, is only tested.
 - The plan, the huddles and the headline are proved to finish without a panic, apart from the meter's arithmetic, which is checked at run time. The other claims are about calls that return.
 - That a puzzle has at most 96 people, and no fewer than the chosen size, is checked at run time as it's made. Every size that the page offers is proved to pass.
 
@@ -52,12 +53,13 @@ The files are in site/src.
 
 - That each chapter judges the chosen crowd, facts and size. The tested claims in chapters.stet check it after each event of every page test.
 - That the other prose promises no anonymity. promises.tests searches the source and the styles for words such as "anonymous", "safe" and "guarantee", outside three disclaimers. A promise in other words would get past it, except in a verdict, each kind of which verdict.tests reads in full.
-- Your turn's rugs, faces, headline, meter and best score, against a plain model, on generated crowds, presses and reloads and on one crowd of 96 (chapters.tests, model.tests). Blur and The catch are read back on generated crowds too.
+- Your turn's rugs, faces, headline, meter and scoreboard, against a plain model, on generated crowds, presses and reloads and on one crowd of 96 (chapters.tests, model.tests). The model is told where the page's plan ends. Blur and The catch are read back on generated crowds too.
 - Which moves the plan picks, how wide the bands become, and that what's said of each step is true of the crowd (wording.tests).
+- Which step shows after any presses of the player and the sizes (blur_panel.tests).
 - That two people's tags and records match just where their blurred facts do (records.tests).
 - That people stand on their own rug, and that rugs don't overlap. The labels, the records, the leaks' pins and the raised collar are read back for twelve people, against answers that were worked out by hand.
 - Saving a student's work, and carrying on when a save is damaged or the storage is full.
-- The controls, Undo, the playback, the link and the fit on a phone.
+- The controls, Undo, the playback, the link and the fit on a phone, which includes the longest card at four sizes of screen.
 
 Nothing checks the animations.
 
