@@ -4,8 +4,9 @@ A lesson about privacy, on one web page. An invented crowd splits into huddles a
 
 1. **Reveal.** Make a crowd of 12 to 96, and switch on neighborhoods, pets, hobbies and ages.
 2. **Blur.** Choose a huddle size from 2 to 8, and watch the page widen age bands and combine categories until every huddle has it. A scarf measures the detail that's lost.
-3. **Your turn.** Try to lose less. Press two categories to combine them, the scissors to take one out, and an age to join or cut a band there. The page's method is shortsighted on purpose, so it can often be beaten, though not always.
-4. **The catch.** See a sweater's color, or a secret that a whole huddle shares, give people away all the same.
+3. **Your turn.** Try to lose less. Press two categories to combine them, the scissors to take one out, and an age to join or cut a band there. The page's method is shortsighted on purpose, so it can often be beaten, though not always. "Hand in" gives a link to your answer.
+4. **The class.** Paste the links that were handed in, or a whole chat, and see who lost least. Press a row to show that answer on the crowd.
+5. **The catch.** See a sweater's color, or a secret that a whole huddle shares, give people away all the same.
 
 Press a face to follow someone. The records under the lesson show the crowd as a table. The address holds the crowd, the facts and the size, so a class can share a puzzle by its link.
 
@@ -26,6 +27,34 @@ It's written in Stet, whose pages are experimental, and has only been tried in C
 - **"Start over", "Restore" and "Start from the page's blur" replace the blur of all four facts,** and Undo brings it back.
 - **The way back from "New crowd" is the old crowd's link.**
 - **All of a followed person's card can be read on a phone,** without scrolling sideways or shrinking the faces. It lies along the bottom of the screen.
+
+### Handing in
+
+- **A name has 1 to 20 characters,** not counting spaces at its ends. They're counted as a reader would, so an accented letter or a flag is one. Names are shown as plain text, and never in the headline or the line under it.
+- **The link holds the name, the puzzle and the blur that's showing,** finished or not. It holds no score, and nothing about facts that are switched off. Nothing shows who really made it, so a student can hand in under any name.
+
+It's the page's address, and then `?handin=PUZZLE.BLUR.NAME.CHECK`:
+
+    ?handin=1-12-3-age.000000000000cccccccccccccccrrrrrwwwwwwww.416461.8d689a56
+
+| Part | What it is |
+|-|-|
+| PUZZLE | The crowd's number, its people, the size and the facts, as in `?lesson=`. The facts are in the order neighborhood, pet, hobby, age. |
+| BLUR | A symbol for each value of each of those facts: 6 for a category and 40 for age. It names the first value in that value's group, counting from 0 by `0`–`9`, `a`–`z` and `A`–`D`. Above, the bands start at 20, 32, 47 and 52. |
+| NAME | The name's UTF-8 bytes, in lowercase hexadecimal. Above, it's Ada. |
+| CHECK | The CRC-32 of `PUZZLE.BLUR.NAME`, as 8 lowercase hexadecimal digits. The link ends here, whatever follows it. |
+
+### The class
+
+- **"Add answers" takes every link in the text, in order,** whichever site it names, and empties the box. It says how many it read for this puzzle, how many were damaged, and whose were for another puzzle. Those last two kinds aren't added.
+- **A link that's cut short is damaged,** and is never read as another answer. If the cut took `?handin` too, nothing marks it as an answer's link, and it isn't counted.
+- **Opening an answer's link opens its puzzle at The class,** with that answer added and showing. If the list is full, or that name keeps an earlier answer, it still shows, and the page says that it isn't listed. The address then becomes the puzzle's, so a reload adds nothing. A damaged link says so, and opens the usual crowd.
+- **A success earns a place, unless it's the page's own blur.** The least lost comes first, and equal figures share a place (1, 2, 2, 4), in alphabetical order. The rest follow in alphabetical order, and say why they have no place. That order ignores capitals and accents, and puts "Al 2" before "Al 10".
+- **Names that differ only in capitals are one name.** A new answer takes that name's row, with its own spelling, unless the old one has a place and the new one has none or loses no less.
+- **Each puzzle has its own list of up to 60 names,** which lasts as long as the tab. The page says which names didn't fit. A name that's in a full list can still hand in again, and any row can be removed.
+- **A pressed row shows on the crowd,** as it would in Your turn, and stays chosen if a new answer takes it. With no row chosen, the top row shows, or the page's blur if the list is empty.
+- **Adding, showing or removing answers never changes your own blur or your best.**
+- **The catch shows whichever lost least** of the page's blur, your best and the list's top placed row. A tie goes to the page, and then to your best.
 
 ## The rules, and what's proved
 
