@@ -35,6 +35,27 @@ pub fn Blur.exact() -> Blur {
   }
 }
 
+// Returns none if a grouping is for another number of values, or an age band has a gap.
+pub fn Blur.of(
+  take neighborhoods: Grouping,
+  take pets: Grouping,
+  take hobbies: Grouping,
+  take ages: Grouping,
+) -> Blur? {
+  if neighborhoods.leaders.size != category_count
+      or pets.leaders.size != category_count
+      or hobbies.leaders.size != category_count
+      or ages.leaders.size != age_count {
+    return none
+  }
+
+  for age, leader in ages.leaders {
+    if ages.leaders[leader..age].any(other => other != leader) { return none }
+  }
+
+  Blur { neighborhoods, pets, hobbies, ages }
+}
+
 pub fn Blur.grouping(self, fact: Fact) -> read Grouping {
   match fact {
     :neighborhood => @neighborhoods
@@ -104,6 +125,22 @@ pub fn Blur.sharpened(self, fact: Fact, value: Int) -> Blur {
 
   if fact == :age { return @replacing(:age, @ages.cut_before(value)) }
   @replacing(fact, @grouping(fact).without(value))
+}
+
+// Keeps the blur of these facts, and leaves the others exact.
+pub fn Blur.only(self, facts: [Fact]) -> Blur {
+  claim every fact: Fact {
+    result.grouping(fact)
+      == if facts.has(fact) { @grouping(fact) } else { Blur.exact().grouping(fact) }
+  }
+
+  exact = Blur.exact()
+  Blur {
+    neighborhoods: if facts.has(:neighborhood) { @neighborhoods } else { exact.neighborhoods },
+    pets: if facts.has(:pet) { @pets } else { exact.pets },
+    hobbies: if facts.has(:hobby) { @hobbies } else { exact.hobbies },
+    ages: if facts.has(:age) { @ages } else { exact.ages },
+  }
 }
 
 fn Blur.replacing(self, fact: Fact, take grouping: Grouping) -> Blur {

@@ -1,7 +1,10 @@
 // A crowd that's small enough to work out by hand, and a way to generate blurs.
+import ./answer { Answer }
 import ./blur { Blur }
 import ./crowd { AgeValue, CategoryValue, Person }
 import ./facts { Fact }
+import ./puzzle { Goal }
+import ./setup { Setup }
 
 // Ann, Bo and Cy live at the Harbor, and Di and Ed in the Old Town. Cy has a cat, Ed has a fish and
 // the rest have dogs. They're 20, 24, 25, 39 and 40, and they all play soccer.
@@ -29,4 +32,16 @@ pub fn blur_from(changes: [Change]) -> Blur {
   }
 
   blurred
+}
+
+// All the ages in one band, and then a band started at each of these.
+pub fn bands_from(ages: [Int]) -> Blur {
+  var blurred = blur_from([:widen, :widen, :widen, :widen])
+  for age in ages { blurred = blurred.sharpened(:age, age - 20) }
+  blurred
+}
+
+// An answer to the puzzle of the twelve people in reading.tests, with just their ages showing.
+pub fn banded_answer(name: Str, ages: [Int], goal: Goal = 3) -> Answer {
+  Answer(name, Setup { crowd_size: 12, goal, visible: [:age] }, bands_from(ages))
 }

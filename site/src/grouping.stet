@@ -15,6 +15,17 @@ pub fn Grouping.exact(count: Size) -> Grouping {
   Grouping { leaders: List.filled_by(count, value => value) }
 }
 
+// Returns none unless each leader is the lowest value in its group.
+pub fn Grouping.of(take leaders: List<Int>) -> Grouping? {
+  claim if result is some(grouping) { grouping.leaders == old leaders }
+
+  for value, leader in leaders {
+    if not (0 <= leader <= value and leaders[leader] == leader) { return none }
+  }
+
+  Grouping { leaders }
+}
+
 pub fn Grouping.together(self, a: Int, b: Int) -> Bool { @leaders[a] == @leaders[b] }
 
 pub fn Grouping.is_exact(self) -> Bool { self == Grouping.exact(@leaders.size) }

@@ -1,0 +1,87 @@
+import ./examples { Change, banded_answer, blur_from }
+
+const adas_bands = "000000000000cccccccccccccccrrrrrwwwwwwww"
+
+fn signed(body: Str) -> Text { "{body}.{Int(crc.crc32(0, body)).hex(8)}" }
+
+fn answer_from(typed: Str, given: Setup, changes: [Change]) -> Answer {
+  chosen = Setup { ..given, visible: Fact.all.filter(fact => given.visible.has(fact)) }
+  Answer(name_from(typed) else "Ada", chosen, blur_from(changes))
+}
+
+test "a code has the form that README.md gives" {
+  code = "1-12-3-age.{adas_bands}.416461.8d689a56"
+  expect banded_answer("Ada", [32, 47, 52]).code() == code
+  expect Answer.read(code) == banded_answer("Ada", [32, 47, 52])
+
+  pets = blur_from([:combine(:pet, 1, 4), :combine(:hobby, 0, 5)])
+  expect Answer("é", Setup { visible: [:neighborhood, :pet] }, pets).code()
+    == signed("1-48-3-neighborhood-pet.012345012315.c3a9")
+}
+
+test "an answer reads back from its code, whatever follows it" (
+  typed: Text,
+  given: Setup,
+  changes: List<Change>,
+  after: Text,
+) {
+  handed = answer_from(typed, given, changes)
+  expect Answer.read(handed.code() + after) == handed
+}
+
+test "a code that's cut short anywhere is damaged" (
+  typed: Text,
+  given: Setup,
+  changes: List<Change>,
+) {
+  code = answer_from(typed, given, changes).code()
+  for size in 0..code.size {
+    expect find_answers("/?handin={code[..size]}. Done!") == [none]
+  }
+}
+
+test "a code with any one character changed or dropped is damaged" {
+  code = banded_answer("Ada", [32, 47, 52]).code()
+  for at in 0..code.size {
+    for other in ["", "0", "1", "4", "c", "r", ".", "-"] {
+      changed = "{code[..at]}{other}{code[at + 1..]}"
+      expect changed == code or Answer.read(changed) is none
+    }
+  }
+}
+
+test "a right checksum doesn't get a bad puzzle, blur or name through" {
+  expect Answer.read(signed("1-12-3-pet.012345.416461")) is not none
+  body = each(
+    "1-12-1-pet.012345.416461",
+    "1-12-3-pet-shoes.012345.416461",
+    "1-12-3-pet.01234.416461",
+    "1-12-3-pet.0123450.416461",
+    "1-12-3-pet.012346.416461",
+    "1-12-3-pet.001345.416461",
+    "1-12-3-pet.01234!.416461",
+    "1-12-3-age.{adas_bands[..39]}0.416461",
+    "1-12-3-pet.012345.",
+    "1-12-3-pet.012345.20",
+    "1-12-3-pet.012345.20416461",
+    "1-12-3-pet.012345.ff",
+    "1-12-3-pet.012345.{"57".repeat(21)}",
+  )
+  expect Answer.read(signed(body)) is none
+}
+
+test "a name has 1 to 20 characters, as a reader counts them" {
+  expect name_from(each("", "   ", "\u{a0}\u{3000}", "W".repeat(21))) is none
+  longest = each("W", "e\u{308}", "🇳🇿").repeat(20)
+  expect name_from("  {longest} ") == longest
+}
+
+test "links are found in order, among any words and marks" {
+  (ada, ben) = (banded_answer("Ada", [32]), banded_answer("Ben", [41]))
+  (one, other) = ("https://a.test/x/?handin={ada.code()}", "b.test/?handin={ben.code()}")
+  expect find_answers("({other}) and {one}.Next, <{other}>{one}{other}")
+    == [ben, ada, ben, ada, ben]
+  expect find_answers("{one[..one.size - 1]}\n{other} /?handin") == [none, some(ben), none]
+  expect find_answers("").is_empty()
+  expect find_answers("handin? a.test/?lesson=1-12-3-age c.test/?answer=42").is_empty()
+}
