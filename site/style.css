@@ -67,7 +67,7 @@ main { padding: 1rem 1.5rem }
 }
 
 .panel { display: flex; flex-direction: column; gap: 0.75rem; margin: 0; padding-top: 0.9rem }
-.panel > * { margin: 0 }
+.panel > :where(:not(dialog)) { margin: 0 }
 .fact-cards { display: grid; gap: 0.4rem }
 
 .scene {

@@ -4,6 +4,7 @@ import ./attempt
 import ./blur { Blur }
 import ./editors { AgeEditor, CategoryEditor }
 import ./goal_picker { GoalPicker }
+import ./hand_in { HandIn }
 import ./lesson
 import ./meter { FactCard }
 import ./playback
@@ -24,6 +25,7 @@ pub view HandPanel() {
       </FactCard>
     }
   </div>
+  <HandIn/>
 }
 
 view Toolbar() {

@@ -1,12 +1,13 @@
 // What the teacher has set up: the crowd, the facts that are switched on, and the huddle size.
 import browser
 import router
+import ./answer { Answer }
 import ./crowd { CrowdSize, last_crowd_number }
 import ./facts { Fact }
 import ./puzzle { Goal, Puzzle }
 import ./setup { Setup }
 
-var chosen = Setup.read(router.query("lesson") else "") else Setup {}
+pub var chosen = Setup.read(router.query("lesson") else "") else Setup {}
 
 pub live crowd_number = @chosen.crowd_number
 pub live crowd_size = @chosen.crowd_size
@@ -24,10 +25,11 @@ task keep_in_address {
   router.replace("?lesson={@code}")
 }
 
-pub fn link() -> Text {
-  path = router.url.cut('#').0.cut('?').0
-  "{window.origin}{path}?lesson={@code}"
-}
+fn page_address() -> Text { "{window.origin}{router.url.cut('#').0.cut('?').0}" }
+
+pub fn link() -> Text { "{page_address()}?lesson={@code}" }
+
+pub fn link_to(handed: Answer) -> Text { "{page_address()}?{answer.parameter}={handed.code()}" }
 
 pub fn set_visible(fact: Fact, is_on: Bool) {
   @chosen.visible =

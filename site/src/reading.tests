@@ -46,3 +46,20 @@ pub fn drawn_with(tab: BrowserTab, selector: Str) -> Text {
 pub fn press_all(tab: BrowserTab, targets: [Str]) {
   for target in targets { tab.click(target) }
 }
+
+// Hands in the blur that's showing in Your turn, and returns the link that was copied.
+pub fn hand_in(tab: BrowserTab, name: Str) -> Text {
+  tab.click("Hand in")
+  tab.type("Your name", name)
+  press_all(tab, ["Copy the link", "Close"])
+  tab.copied() else panic("no link was copied")
+}
+
+// A student makes one band of all the twelve's ages, and then starts bands at these.
+pub fn band_the_twelve(ages: [Int]) -> BrowserTab {
+  tab = open_tab("/?lesson=1-12-3-age")
+  tab.click("Your turn")
+  for _ in 0..4 { tab.click("Widen all bands") }
+  for age in ages { tab.click("Start a band at {age}") }
+  tab
+}

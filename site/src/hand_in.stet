@@ -1,0 +1,67 @@
+// Asks for a student's name, and gives them a link to their answer.
+import icons { Icon }
+import unicode
+import widgets/dialog
+import widgets/toasts
+import ./answer { Answer, longest_name, name_from }
+import ./attempt
+import ./lesson
+
+pub view HandIn() {
+  var is_open = false
+
+  <button class="primary" on.click={@is_open = true}><Icon name={icons.send}/>"Hand in"</button>
+  if @is_open { <HandInDialog on.close={@is_open = false}/> }
+}
+
+view HandInDialog(on.close) {
+  var typed = ""
+  live link =
+    name_from(@typed).map(name => lesson.link_to(Answer(name, lesson.chosen, attempt.blurred)))
+  live is_too_long = @link is none and not unicode.trim(@typed).is_empty()
+
+  <dialog.Dialog aria-labelledby="hand-in-title" on.close={on.close()}>
+    <form on.submit={if @link is some(link) { copy_link(link) }}>
+      <h2 id="hand-in-title">"Hand in your answer"</h2>
+      <p>"The link holds your name, this puzzle and the blur that's showing, finished or not."</p>
+      <label>
+        "Your name"
+        <input
+          autofocus
+          autocomplete="off"
+          aria-label="Your name"
+          aria-describedby="name-hint"
+          aria-invalid={@is_too_long}
+          value={edit @typed}
+        />
+        <small id="name-hint" role="status" class.danger={@is_too_long}>
+          if @is_too_long { "That's too long. " }
+          "A name has 1 to {longest_name} characters."
+        </small>
+      </label>
+      <label>
+        "Your link"
+        <input readonly placeholder="It appears once you've given a name." value={@link else ""}/>
+      </label>
+      <footer>
+        <button type="button" on.click={on.close()}>"Close"</button>
+        <button class="primary" disabled={@link is none}>
+          <Icon name={icons.link}/>"Copy the link"
+        </button>
+      </footer>
+    </form>
+  </dialog.Dialog>
+}
+
+action copy_link(link: Text) {
+  skip if running
+
+  if await Clipboard.write(link) {
+    toasts.show("Link copied. Send it to your teacher.")
+  } else {
+    toasts.show(
+      "This browser wouldn't copy it. Select the link, and copy it yourself.",
+      kind: :warning,
+    )
+  }
+}
