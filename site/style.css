@@ -49,7 +49,15 @@ main { padding: 1rem 1.5rem }
 
 .controls { grid-area: controls; min-width: 0 }
 .controls [role="tablist"] { justify-content: space-between; gap: 0; counter-reset: chapter }
-.controls [role="tab"] { gap: 0.35rem; padding-inline: 0.2rem; font-weight: 600 }
+
+/* The number goes over the title, so that all five chapters fit on the narrowest phone. */
+.controls [role="tab"] {
+  flex-direction: column;
+  gap: 0.1rem;
+  height: auto;
+  padding: 0.25rem 0.2rem 0.4rem;
+  font-weight: 600;
+}
 
 .controls [role="tab"]::before {
   counter-increment: chapter;
@@ -113,7 +121,7 @@ main { padding: 1rem 1.5rem }
   .verdict { padding: 0.35rem 0.5rem; border-radius: 18px }
   .verdict h2 { font-size: 1.2rem }
   .verdict p { font-size: 0.85rem; line-height: 1.25 }
-  .controls [role="tab"] { gap: 0.2rem; font-size: 0.9rem }
+  .controls [role="tab"] { padding-inline: 0.1rem; font-size: 0.85rem }
 }
 
 @media (width < 900px) and (height < 560px) {

@@ -40,7 +40,11 @@ view Masthead() {
 
 view Scene() {
   live leak = if chapters.current == :leaking { some(chapters.leak) } else { none }
-  live to_beat = if chapters.current == :by_hand { some(playback.answer.lost) } else { none }
+  live to_beat = if chapters.current is :by_hand | :comparing {
+    some(playback.answer.lost)
+  } else {
+    none
+  }
 
   <section id="scene" class="scene" aria-label="The crowd">
     <div class="verdict is-{chapters.said.tone.name}" role="status">

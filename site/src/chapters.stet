@@ -1,6 +1,7 @@
 // Which chapter is open, and which blur it shows.
 import ./attempt
 import ./blur { Blur }
+import ./class_list
 import ./leaks { Leak }
 import ./lesson
 import ./playback
@@ -14,6 +15,7 @@ live blurred = match @current {
   :revealing => Blur.exact()
   :blurring => playback.shown
   :by_hand => attempt.blurred
+  :comparing => class_list.blurred
   :leaking => scoreboard.winner.outcome.lens.blur
 }
 

@@ -4,6 +4,7 @@ import widgets/tabs
 import ./blur_panel { BlurPanel }
 import ./catch_panel { CatchPanel }
 import ./chapters
+import ./class_panel { ClassPanel }
 import ./hand_panel { HandPanel }
 import ./lesson
 import ./reveal_panel { RevealPanel }
@@ -26,6 +27,7 @@ pub view Controls() {
         _ if lesson.visible.is_empty() => <NoFacts/>
         :blurring => <BlurPanel outcome={chapters.outcome}/>
         :by_hand => <HandPanel/>
+        :comparing => <ClassPanel/>
         :leaking => <CatchPanel/>
       }
       if not lesson.visible.is_empty()

@@ -45,3 +45,5 @@ pub fn bands_from(ages: [Int]) -> Blur {
 pub fn banded_answer(name: Str, ages: [Int], goal: Goal = 3) -> Answer {
   Answer(name, Setup { crowd_size: 12, goal, visible: [:age] }, bands_from(ages))
 }
+
+pub fn link_for(handed: Answer) -> Text { "/?handin={handed.code()}" }

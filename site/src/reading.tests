@@ -63,3 +63,18 @@ pub fn band_the_twelve(ages: [Int]) -> BrowserTab {
   for age in ages { tab.click("Start a band at {age}") }
   tab
 }
+
+// Each row of the class's list, as in "1 Ada 18.2%" or "Dee The page's own blur 47.0%".
+pub fn class_rows(tab: BrowserTab) -> List<Text> {
+  List.filled_by(tab.count(css(".roster .name")), i => {
+    parts = tab.texts(css(".roster tbody tr:nth-child({i + 1}) :is(.place, .name, .remark, .lost)"))
+    parts.join(" ")
+  })
+}
+
+// Pastes the text in The class, and returns what the page says of it.
+pub fn add_answers(tab: BrowserTab, text: Str) -> Text {
+  tab.type("Links that were handed in", text)
+  tab.click("Add answers")
+  tab.texts(css(".report")).join("")
+}

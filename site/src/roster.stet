@@ -31,6 +31,15 @@ pub fn Roster.new(chosen: Setup, plan: Plan) -> Roster {
   Roster { setup: chosen, puzzle: plan.puzzle, pages_blur: plan.answer(), entries: [] }
 }
 
+// Takes answers by their codes, and judges them afresh, so that a save can't claim a place.
+pub fn Roster.of(chosen: Setup, plan: Plan, codes: [Text]) -> Roster {
+  var roster = Roster(chosen, plan)
+  for code in codes { _ = roster.add(Answer.read(code) else continue) }
+  roster
+}
+
+pub fn Roster.codes(self) -> List<Text> { @entries.map(entry => entry.answer.code()) }
+
 fn Roster.earns_place(self, outcome: Outcome) -> Bool {
   outcome.is_success() and not outcome.shows_blur(@pages_blur)
 }

@@ -13,6 +13,7 @@ pub table Chapter | title: Str  | invitation: Str {
   revealing       | "Reveal"    | "Reveal the facts"
   blurring        | "Blur"      | "Next: blur the facts"
   by_hand         | "Your turn" | "Next: try it by hand"
+  comparing       | "The class" | "Next: compare the class's answers"
   leaking         | "The catch" | "Next: find the catch"
 }
 
@@ -42,7 +43,7 @@ pub fn Chapter.judge(self, outcome: Outcome, leak: Leak) -> Verdict {
 
   match self {
     :revealing => verdict.on_revealing(outcome)
-    :blurring | :by_hand => verdict.on_blurring(outcome)
+    :blurring | :by_hand | :comparing => verdict.on_blurring(outcome)
     :leaking => verdict.on_leaking(outcome, leak)
   }
 }
@@ -60,7 +61,7 @@ pub proof fn success_is_judged_by_the_chosen_size(
 
   claim if chapter.outcome(chosen, blurred) returns shown {
     if chapter.judge(shown, leak) returns said {
-      (said.tone == :success) == (is_met and chapter is :blurring | :by_hand)
+      (said.tone == :success) == (is_met and chapter is :blurring | :by_hand | :comparing)
     }
   }
 }

@@ -1,0 +1,149 @@
+import json
+import test_tabs { BrowserTab, css, open_tab, wait }
+import ./examples { banded_answer, link_for }
+import ./reading { add_answers, band_the_twelve, class_rows, hand_in, headline, meter, press_all }
+
+with test_tabs
+
+fn link(name: Str, ages: [Int]) -> Text { link_for(banded_answer(name, ages)) }
+
+fn open_class() -> BrowserTab {
+  tab = open_tab("/?lesson=1-12-3-age")
+  tab.click("The class")
+  tab
+}
+
+// `handed` gives each student's link, from their name and the ages at which they start bands.
+fn chat(handed: fn(Str, [Int]) -> Text) -> Text {
+  """
+    Teacher: today's puzzle is https://page.test/?lesson=1-12-3-age
+    Zoë: ours ({handed("Zoë & Al", [45])}) took ages
+    Eli: {handed("Eli", [28])}. Is that right?
+    {handed("Dee", [40])} {handed("Cy", [48])}
+    Ben: here {handed("Ben", [41])}
+    {handed("Ada", [32, 47, 52])}
+    """
+}
+
+const first_rows: List<Text> = [
+  "1 Ada 18.2%",
+  "2 Ben 45.5%",
+  "2 Zoë & Al 45.5%",
+  "4 Cy 47.0%",
+  "Dee The page's own blur 47.0%",
+  "Eli 2 still need more company 69.7%",
+]
+
+const later_rows: List<Text> = [
+  "1 Ada 18.2%",
+  "2 Eli 27.3%",
+  "3 Ben 45.5%",
+  "3 Zoë & Al 45.5%",
+  "5 Cy 47.0%",
+  "Dee The page's own blur 47.0%",
+]
+
+fn after_second_tries() -> BrowserTab {
+  tab = open_class()
+  _ = add_answers(tab, chat(link))
+  _ = add_answers(tab, "{link("ben", [])} {link("Ada", [28])} {link("Eli", [33, 51])}")
+  tab
+}
+
+test "the links in a chat are ranked, and pasting it again changes nothing" {
+  set_time_limit(120s)
+  text = chat((name, ages) => hand_in(band_the_twelve(ages), name))
+  tab = open_class()
+  expect tab.texts(css(".to-beat")) == ["The figure to beat is the page's 47.0% lost."]
+  for _ in 0..2 {
+    expect add_answers(tab, text) == "Read 6 answers for this puzzle. No link was damaged."
+    expect class_rows(tab) == first_rows and meter(tab) == "18.2%"
+    expect tab.value("Links that were handed in") == ""
+  }
+
+  _ = add_answers(tab, hand_in(band_the_twelve([]), " ben "))
+  expect class_rows(tab) == first_rows
+}
+
+test "a second try takes its name's row unless the first one did better" {
+  expect class_rows(after_second_tries()) == later_rows
+}
+
+test "a damaged link, or one for another puzzle, is reported and isn't added" {
+  tab = after_second_tries()
+  (adas, fays) = (link("Ada", [32, 47, 52]), link_for(banded_answer("Fay", [45], goal: 4)))
+  expect add_answers(tab, "{fays}\n{adas[..adas.size - 1]}")
+    == "Read 0 answers for this puzzle. 1 link was damaged. Fay's was for another puzzle."
+  expect class_rows(tab) == later_rows
+
+  guss = link_for(banded_answer("Gus", [], goal: 2))
+  expect add_answers(tab, "{fays} {adas[..20]} {guss} {adas} {fays} {adas[..70]}")
+    == "Read 1 answer for this puzzle. 2 links were damaged. Fay's and Gus's were for another puzzle."
+
+  tab.click("At least 4")
+  expect class_rows(tab).is_empty() and tab.is_visible("No answers to this puzzle yet.")
+  expect meter(tab) == "47.0%" and not tab.screen().contains("for another puzzle")
+  expect headline(tab) == "Everyone has company, 4 or more to a huddle"
+}
+
+test "each puzzle's list lasts as long as the tab, and other tabs don't see it" {
+  tab = after_second_tries()
+  tab.click("At least 4")
+  _ = add_answers(tab, link_for(banded_answer("Fay", [45], goal: 4)))
+  tab.click("At least 3")
+  wait(200ms)
+  tab.reload()
+  tab.click("The class")
+  expect class_rows(tab) == later_rows
+  tab.click("At least 4")
+  expect class_rows(tab) == ["1 Fay 45.5%"]
+  expect class_rows(open_class()).is_empty()
+}
+
+test "a name is shown as plain text, and stays out of the headline" {
+  tab = open_class()
+  _ = add_answers(tab, hand_in(band_the_twelve([45]), "<b>100% safe</b>"))
+  expect class_rows(tab) == ["1 <b>100% safe</b> 45.5%"] and tab.count(css("b")) == 0
+  expect not tab.has_text(css(".verdict"), "safe")
+}
+
+test "a save earns no place for a failure, a damaged code or another puzzle's answer" {
+  tab = open_class()
+  (eli, ben) = (banded_answer("Eli", [28]).code(), banded_answer("Ben", [41]).code())
+  codes: List<Text> = [
+    eli,
+    "7",
+    ben.replace("ll", "00"),
+    banded_answer("Fay", [30, 40, 50], goal: 2).code(),
+    ben,
+    ben,
+  ]
+  tab.store(:tab, "answers", "\{\"1-12-3-age\":{json.encode(codes)}}")
+  tab.reload()
+  tab.click("The class")
+  expect class_rows(tab) == ["1 Ben 45.5%", "Eli 2 still need more company 69.7%"]
+
+  tab.store(:tab, "answers", "7")
+  tab.reload()
+  tab.click("The class")
+  expect class_rows(tab).is_empty()
+}
+
+test "answers can still be compared when nothing can be saved" {
+  tab = open_class()
+  tab.set_storage_full(true)
+  _ = add_answers(tab, link("Ben", [41]))
+  _ = add_answers(tab, link("Cy", [48]))
+  press_all(tab, ["At least 4", "At least 3"])
+  expect class_rows(tab) == ["1 Ben 45.5%", "2 Cy 47.0%"]
+}
+
+test "where no blurring is needed, the exact facts are the page's own blur" {
+  student = open_tab("/?lesson=1-48-3-neighborhood")
+  student.click("Your turn")
+  handed = hand_in(student, "Ada")
+  student.click("Next: compare the class's answers")
+  _ = add_answers(student, handed)
+  expect class_rows(student) == ["Ada The page's own blur 0.0%"]
+  expect student.has_text(css(".to-beat"), "No blurring is needed")
+}
