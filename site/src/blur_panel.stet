@@ -15,6 +15,11 @@ pub view BlurPanel(outcome: Outcome) {
   } else {
     <Player/>
   }
+  <Groups outcome={outcome}/>
+}
+
+// Spells out the groups and bands of each fact that's switched on.
+pub view Groups(outcome: Outcome) {
   <div class="fact-cards">
     for fact in outcome.lens.visible {
       <FactCard fact={fact} outcome={outcome}>

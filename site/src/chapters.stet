@@ -29,6 +29,10 @@ tested claim if @current == :by_hand { @outcome == attempt.outcome }
 
 tested claim if @current == :leaking { @outcome == scoreboard.winner.outcome }
 
+tested claim if @current == :comparing and class_list.shown is some(shown) {
+  shown.setup == lesson.chosen and @outcome.lens.blur == shown.blur
+}
+
 tested claim if @said.tone == :success {
   every huddle in @outcome.huddles { huddle.size() >= lesson.goal }
 }

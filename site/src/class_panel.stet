@@ -1,15 +1,19 @@
 // The controls for the fourth chapter, in which the teacher compares the class's answers.
 import fields
+import icons { Icon }
 import extra/data_table
+import ./answer { Answer }
+import ./blur_panel { Groups }
 import ./class_list
 import ./detail { percent }
 import ./goal_picker { GoalPicker }
 import ./lesson
 import ./playback
+import ./puzzle { Outcome }
 import ./report { Report }
 import ./roster { Row, most_names }
 
-pub view ClassPanel() {
+pub view ClassPanel(outcome: Outcome) {
   <GoalPicker/>
   <Inbox/>
   <p class="to-beat">
@@ -22,6 +26,14 @@ pub view ClassPanel() {
     " lost."
   </p>
   <Standings/>
+  <p class="whose" role="status">
+    if class_list.shown is some(shown) {
+      "This is "<bdi>{shown.name}</bdi>"'s answer."
+    } else {
+      "This is the page's blur."
+    }
+  </p>
+  <Groups outcome={outcome}/>
 }
 
 view Inbox() {
@@ -50,26 +62,28 @@ view Inbox() {
 }
 
 // A row, as the table shows it.
-pub data Line { id: Text, place: Int?, name: Text, remark: Text, lost: Text }
+pub data Line { id: Text, place: Int?, name: Text, remark: Text, lost: Text, is_shown: Bool }
 
 pub Line is fields.Fields
 
-fn line_of(row: Row) -> Line {
+fn line_of(row: Row, shown: Answer?) -> Line {
   Line {
     id: row.entry.id,
     place: row.place,
     name: row.entry.answer.name,
     remark: row.remark(),
     lost: percent(row.entry.outcome.lost),
+    is_shown: shown == row.entry.answer,
   }
 }
 
 view Standings() {
-  live lines = class_list.rows.map(line_of)
+  live lines = class_list.rows.map(row => line_of(row, class_list.shown))
   live columns = [
     data_table.column("place", "Place", sortable: false),
     data_table.column("name", "Name", sortable: false, cell_class: "wrap"),
     data_table.column("lost", "Lost", sortable: false, numeric: true),
+    data_table.actions_column("Remove", width: 48),
   ]
   live table =
     data_table.table(@lines, line => line.id, @columns, data_table.Query { page_size: most_names })
@@ -80,15 +94,30 @@ view Standings() {
       label="The class's answers"
       empty="No answers to this puzzle yet."
       cards={false}
+      style.max-height="min(18rem, 40svh)"
     >
       view cell(line, field) {
         match field {
           "place" => if line.place is some(place) { <strong class="place">"{place}"</strong> }
           "name" => {
-            <span class="name">{line.name}</span>
+            <button
+              class="plain row-link name"
+              aria-label="Show {line.name}'s answer"
+              aria-current={if line.is_shown { "true" }}
+              on.click={class_list.show(line.id)}
+            >
+              {line.name}
+            </button>
             if line.place is none { <small class="remark">{line.remark}</small> }
           }
-          else => <span class="lost">{line.lost}</span>
+          "lost" => <span class="lost">{line.lost}</span>
+          else => <button
+            class="small icon ghost"
+            aria-label="Remove {line.name}"
+            on.click={class_list.remove(line.id)}
+          >
+            <Icon name={icons.x}/>
+          </button>
         }
       }
     </data_table.Table>

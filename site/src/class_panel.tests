@@ -1,7 +1,9 @@
 import json
 import test_tabs { BrowserTab, css, open_tab, wait }
 import ./examples { banded_answer, link_for }
-import ./reading { add_answers, band_the_twelve, class_rows, hand_in, headline, meter, press_all }
+import ./reading {
+  add_answers, band_the_twelve, class_rows, hand_in, headline, huddle_labels, meter, press_all,
+}
 
 with test_tabs
 
@@ -146,4 +148,65 @@ test "where no blurring is needed, the exact facts are the page's own blur" {
   _ = add_answers(student, handed)
   expect class_rows(student) == ["Ada The page's own blur 0.0%"]
   expect student.has_text(css(".to-beat"), "No blurring is needed")
+}
+
+fn whose(tab: BrowserTab) -> Text { tab.texts(css(".whose")).join("") }
+
+test "a pressed row shows on the crowd, in the legend, in the records and on a card" {
+  tab = open_class()
+  expect whose(tab) == "This is the page's blur."
+  expect tab.texts(css(".legend li")) == ["20–39", "40–59"]
+  _ = add_answers(tab, chat(link))
+  expect whose(tab) == "This is Ada's answer."
+
+  press_all(tab, ["Show the records", "Follow Elif", "Show Eli's answer"])
+  expect headline(tab) == "2 of 12 still need more company" and meter(tab) == "69.7%"
+  expect whose(tab) == "This is Eli's answer." and tab.texts(css("[aria-current].name")) == ["Eli"]
+  expect tab.texts(css(".legend li")) == ["20–27", "28–59"]
+  expect tab.texts(css(".appendix tbody td"))[..3] == ["Yara", "28–59", "10"]
+  expect tab.has_text(css(".followed"), "Elif is with 1 other")
+  expect tab.has_text(css(".followed"), "27 → 20–27")
+  expect (tab.attribute(css(".mark"), "style") else "").contains("47%")
+}
+
+test "a row stays chosen when a new answer takes it, but not in another list or once it's removed" {
+  tab = open_class()
+  _ = add_answers(tab, chat(link))
+  tab.click("Show Eli's answer")
+  _ = add_answers(tab, link("ELI", [33, 51]))
+  expect whose(tab) == "This is ELI's answer." and meter(tab) == "27.3%"
+
+  tab.click("At least 4")
+  others = [banded_answer("Eli", [], goal: 4), banded_answer("Fay", [45], goal: 4)]
+  _ = add_answers(tab, others.map(link_for).join(" "))
+  expect whose(tab) == "This is Fay's answer."
+
+  press_all(tab, ["At least 3", "Remove Cy"])
+  expect whose(tab) == "This is ELI's answer."
+  tab.click("Remove ELI")
+  _ = add_answers(tab, link("Eli", [28]))
+  expect whose(tab) == "This is Ada's answer."
+}
+
+test "removing a row moves the others up, for good" {
+  tab = after_second_tries()
+  press_all(tab, ["Remove Ada", "Remove Ben", "Remove Dee"])
+  expect tab.count(css(".roster :focus")) == 1
+  tab.reload()
+  tab.click("The class")
+  expect class_rows(tab) == ["1 Eli 27.3%", "2 Zoë & Al 45.5%", "3 Cy 47.0%"]
+  press_all(tab, ["Remove Eli", "Remove Zoë & Al", "Remove Cy"])
+  expect class_rows(tab).is_empty() and whose(tab) == "This is the page's blur."
+}
+
+test "adding, showing and removing answers leaves your own blur and your best alone" {
+  tab = band_the_twelve([45, 22])
+  (own, best) = (tab.stored(:tab, "blur"), tab.stored(:tab, "best-blurs"))
+  tab.click("The class")
+  _ = add_answers(tab, chat(link))
+  press_all(tab, ["Show Ben's answer", "Remove Cy", "Show Ada's answer", "Your turn"])
+  expect tab.stored(:tab, "blur") == own and tab.stored(:tab, "best-blurs") == best
+  expect tab.is_visible("Your best beats the page, 45.5% to 47.0%!")
+  tab.click("Undo")
+  expect huddle_labels(tab) == ["6 people: 20–44", "6 people: 45–59"]
 }

@@ -27,7 +27,7 @@ pub view Controls() {
         _ if lesson.visible.is_empty() => <NoFacts/>
         :blurring => <BlurPanel outcome={chapters.outcome}/>
         :by_hand => <HandPanel/>
-        :comparing => <ClassPanel/>
+        :comparing => <ClassPanel outcome={chapters.outcome}/>
         :leaking => <CatchPanel/>
       }
       if not lesson.visible.is_empty()
