@@ -8,7 +8,7 @@ import ./playback
 import ./scene { Chapter }
 import ./scoreboard
 
-pub var current = Chapter.revealing
+pub var current: Chapter = if lesson.opened is none { :revealing } else { :comparing }
 pub var leak = Leak.sweater
 
 live blurred = match @current {

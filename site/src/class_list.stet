@@ -1,14 +1,22 @@
 // The answers that have been handed in for the chosen puzzle.
+import json { Json }
+import router
 import storage
+import widgets/toasts
+import ./answer { Answer }
 import ./lesson
 import ./playback
 import ./report { Report }
-import ./roster { Roster }
+import ./roster { Fate, Roster, id_of }
 
-// The answers' codes, under each setup's code. They're saved for this tab alone.
-live saved = storage.slot("answers", Map<Text, List<Text>>(), area: :tab)
+// The answers' codes, under each setup's code.
+data Saved { lists: Map<Text, List<Text>> = Map() }
 
-pub live list = Roster.of(lesson.chosen, playback.plan, @saved.value.get(lesson.code) else [])
+Saved is Json
+
+live saved = storage.slot("answers", Saved {}, area: :tab)
+
+pub live list = Roster.of(lesson.chosen, playback.plan, @saved.value.lists.get(lesson.code) else [])
 pub live rows = @list.rows()
 
 // The row that was pressed, by its setup's code and its id.
@@ -17,14 +25,53 @@ var pressed: (Text, Text)? = none
 live shown_row =
   @rows.first_where(row => @pressed == some((lesson.code, row.entry.id))) else @rows.first()
 
-pub live shown = @shown_row?.entry.answer
+// An answer whose link was opened shows even if it got no row, until the list is next used.
+var turned_away: (Answer, Fate)? = none
+
+pub live unlisted = if @turned_away?.0.setup == lesson.chosen { @turned_away } else { none }
+
+pub live shown: Answer? = if @unlisted is some((handed, _)) {
+  handed
+} else {
+  @shown_row?.entry.answer
+}
+
 pub live blurred = @shown?.blur else playback.plan.answer()
 
-pub fn show(id: Str) { @pressed = (lesson.code, id) }
+task open_link {
+  if router.query(answer.parameter) is none { return }
+
+  // From here on, a reload mustn't bring back an answer that was removed.
+  lesson.write_address()
+  handed = lesson.opened else {
+    toasts.show(
+      "That answer's link is damaged, so nothing was added. Ask for it again.",
+      kind: :error,
+      duration: 0s,
+    )
+    return
+  }
+
+  var changed = copy @list
+  fate = changed.add(handed)
+  save(changed)
+  id = id_of(handed.name)
+  if changed.entries.any(entry => entry.id == id and entry.answer.blur == handed.blur) {
+    show(id)
+  } else {
+    @turned_away = (handed, fate)
+  }
+}
+
+pub fn show(id: Str) {
+  @turned_away = none
+  @pressed = (lesson.code, id)
+}
 
 fn save(changed: Roster) {
+  @turned_away = none
   (code, codes) = (lesson.code, changed.codes())
-  @saved.change(it => it[code] = copy codes)
+  @saved.change(it => it.lists[code] = copy codes)
 }
 
 pub fn add_from(text: Str) -> Report {

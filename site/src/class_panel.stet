@@ -29,6 +29,13 @@ pub view ClassPanel(outcome: Outcome) {
   <p class="whose" role="status">
     if class_list.shown is some(shown) {
       "This is "<bdi>{shown.name}</bdi>"'s answer."
+      if class_list.unlisted is some((_, fate)) {
+        if fate == :no_room {
+          " It didn't fit, since a list holds {most_names} names."
+        } else {
+          " It isn't listed, since this name's earlier answer keeps its place."
+        }
+      }
     } else {
       "This is the page's blur."
     }

@@ -3,6 +3,7 @@ import test_tabs { BrowserTab, css, open_tab, wait }
 import ./examples { banded_answer, link_for }
 import ./reading {
   add_answers, band_the_twelve, class_rows, hand_in, headline, huddle_labels, meter, press_all,
+  whose,
 }
 
 with test_tabs
@@ -120,7 +121,7 @@ test "a save earns no place for a failure, a damaged code or another puzzle's an
     ben,
     ben,
   ]
-  tab.store(:tab, "answers", "\{\"1-12-3-age\":{json.encode(codes)}}")
+  tab.store(:tab, "answers", "\{\"lists\":\{\"1-12-3-age\":{json.encode(codes)}}}")
   tab.reload()
   tab.click("The class")
   expect class_rows(tab) == ["1 Ben 45.5%", "Eli 2 still need more company 69.7%"]
@@ -149,8 +150,6 @@ test "where no blurring is needed, the exact facts are the page's own blur" {
   expect class_rows(student) == ["Ada The page's own blur 0.0%"]
   expect student.has_text(css(".to-beat"), "No blurring is needed")
 }
-
-fn whose(tab: BrowserTab) -> Text { tab.texts(css(".whose")).join("") }
 
 test "a pressed row shows on the crowd, in the legend, in the records and on a card" {
   tab = open_class()

@@ -7,7 +7,10 @@ import ./facts { Fact }
 import ./puzzle { Goal, Puzzle }
 import ./setup { Setup }
 
-pub var chosen = Setup.read(router.query("lesson") else "") else Setup {}
+// The answer whose link opened the page, if one did and it isn't damaged.
+pub var opened = Answer.read(router.query(answer.parameter) else "")
+
+pub var chosen = @opened?.setup else Setup.read(router.query("lesson") else "") else Setup {}
 
 pub live crowd_number = @chosen.crowd_number
 pub live crowd_size = @chosen.crowd_size
@@ -22,8 +25,10 @@ task keep_in_address {
 
   // Browsers limit how often the address may change, and a slider changes the setup very often.
   await sleep(200ms)
-  router.replace("?lesson={@code}")
+  write_address()
 }
+
+pub fn write_address() { router.replace("?lesson={@code}") }
 
 fn page_address() -> Text { "{window.origin}{router.url.cut('#').0.cut('?').0}" }
 

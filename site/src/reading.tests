@@ -78,3 +78,8 @@ pub fn add_answers(tab: BrowserTab, text: Str) -> Text {
   tab.click("Add answers")
   tab.texts(css(".report")).join("")
 }
+
+// What follows the site in a link, which is how a tab is told where to go.
+pub fn address_in(link: Str) -> Text { "/?{link.cut('?').1 else ""}" }
+
+pub fn whose(tab: BrowserTab) -> Text { tab.texts(css(".whose")).join("") }

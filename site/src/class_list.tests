@@ -1,0 +1,92 @@
+import test_tabs { css, open_tab }
+import ./examples { banded_answer, link_for }
+import ./reading {
+  add_answers, address_in, band_the_twelve, class_rows, count_huddles, hand_in, headline,
+  huddle_labels, meter, press_all, whose,
+}
+
+with test_tabs
+
+const damaged = "That answer's link is damaged, so nothing was added. Ask for it again."
+
+test "an answer's link opens its puzzle at The class, and leaves Your turn untouched" {
+  link = hand_in(band_the_twelve([32, 47, 52]), "Ada")
+  tab = open_tab(address_in(link) + each("", ".", ")"))
+  expect tab.attribute("The class", "aria-selected") == "true" and not tab.is_visible(damaged)
+  expect class_rows(tab) == ["1 Ada 18.2%"] and whose(tab) == "This is Ada's answer."
+  expect count_huddles(tab) == 4 and headline(tab) == "Everyone has company, 3 or more to a huddle"
+  expect tab.has_text(css(".verdict"), "It doesn't guarantee anonymity.")
+
+  tab.click("Your turn")
+  expect count_huddles(tab) == 12 and meter(tab) == "0.0%" and tab.is_disabled("Undo")
+  expect tab.has_text(css(".scoreboard"), "Can you lose less?")
+}
+
+test "opening an answer leaves someone's own blur and best as they were" {
+  set_time_limit(120s)
+  gus = open_tab("/?lesson=1-48-3-pet-age")
+  press_all(gus, ["Your turn", "Fish", "Rabbit", "Fish", "Parrot", "Fish", "Turtle"])
+  for _ in 0..4 { gus.click("Widen all bands") }
+  press_all(gus, ["Start a band at 34", "Start a band at 48"])
+  link = hand_in(gus, "Gus")
+  press_all(gus, ["Reveal", "Neighborhood", "Your turn", "Harbor", "Pines"])
+  press_all(gus, ["Reveal", "Neighborhood", "Your turn"])
+  expect hand_in(gus, "Gus") == link
+
+  tab = open_tab("/?lesson=1-48-3-pet-age")
+  press_all(tab, ["Your turn", "Start from the page's blur", "Widen all bands", "Start over"])
+  press_all(tab, ["Dog", "Cat"])
+  (own, standing) = (huddle_labels(tab), tab.texts(css(".scoreboard")))
+  expect tab.is_visible("Restore my best")
+  tab.visit(address_in(link))
+  expect class_rows(tab) == ["1 Gus 22.2%"] and count_huddles(tab) == 8
+  tab.click("Your turn")
+  expect huddle_labels(tab) == own and tab.texts(css(".scoreboard")) == standing
+}
+
+test "an opened answer shows wherever it ranks, and a reload doesn't undo its removal" {
+  tab = open_tab(link_for(banded_answer("Ada", [32, 47, 52])))
+  tab.visit(link_for(banded_answer("Eli", [28])))
+  expect class_rows(tab) == ["1 Ada 18.2%", "Eli 2 still need more company 69.7%"]
+  expect whose(tab) == "This is Eli's answer." and tab.address() == "/?lesson=1-12-3-age"
+  tab.click("Remove Eli")
+  tab.reload()
+  tab.click("The class")
+  expect class_rows(tab) == ["1 Ada 18.2%"]
+}
+
+test "a damaged link says so, and adds nothing" {
+  link = link_for(banded_answer("Ada", [32, 47, 52]))
+  tab = open_tab(link[..each("/?handin".size, "/?handin=1-12-3-age".size, link.size - 1)])
+  expect tab.is_visible(damaged) and headline(tab) == "48 people, one cozy crowd"
+  tab.visit("/?lesson=1-12-3-age")
+  tab.click("The class")
+  expect class_rows(tab).is_empty() and not tab.is_visible(damaged)
+}
+
+test "an opened answer that does worse than its name's row shows, and doesn't take the row" {
+  best = link_for(banded_answer("Ada", [32, 47, 52]))
+  tab = open_tab(best)
+  tab.visit(best)
+  expect whose(tab) == "This is Ada's answer."
+
+  tab.visit(link_for(banded_answer("Ada", [28])))
+  expect class_rows(tab) == ["1 Ada 18.2%"] and meter(tab) == "69.7%"
+  expect whose(tab)
+    == "This is Ada's answer. It isn't listed, since this name's earlier answer keeps its place."
+  tab.click("At least 4")
+  expect whose(tab) == "This is the page's blur."
+  press_all(tab, ["At least 3", "Show Ada's answer"])
+  expect whose(tab) == "This is Ada's answer." and meter(tab) == "18.2%"
+}
+
+test "an opened answer that doesn't fit shows, and the page says so" {
+  set_time_limit(120s)
+  tab = open_tab("/?lesson=1-12-3-age")
+  tab.click("The class")
+  _ = add_answers(tab, List.filled_by(60, i => link_for(banded_answer("No. {i}", []))).join(" "))
+  tab.visit(link_for(banded_answer("Ada", [45])))
+  expect whose(tab) == "This is Ada's answer. It didn't fit, since a list holds 60 names."
+  expect meter(tab) == "45.5%" and tab.count(css(".roster .name")) == 60
+  expect not tab.is_visible("Remove Ada")
+}
