@@ -13,3 +13,6 @@
 .leak:has(:checked) strong { color: var(--alarm) }
 .leak strong { display: block; font-size: 1.05rem }
 ul { padding-left: 1.2rem }
+
+/* It may have a long name in it. */
+.introduction { overflow-wrap: anywhere }

@@ -2,11 +2,10 @@
 import ./chapters
 import ./goal_picker { GoalPicker }
 import ./leaks { Leak }
-import ./scoreboard
 
 pub view CatchPanel() {
   <GoalPicker/>
-  <p>{scoreboard.winner.introduction()}</p>
+  <p class="introduction">{chapters.exhibit.introduction()}</p>
   for leak in Leak.all {
     <label class="leak">
       <input

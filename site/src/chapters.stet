@@ -11,12 +11,15 @@ import ./scoreboard
 pub var current: Chapter = if lesson.opened is none { :revealing } else { :comparing }
 pub var leak = Leak.sweater
 
+// The blur that the catch holds up.
+pub live exhibit = scoreboard.winner.or_top_of(class_list.list)
+
 live blurred = match @current {
   :revealing => Blur.exact()
   :blurring => playback.shown
   :by_hand => attempt.blurred
   :comparing => class_list.blurred
-  :leaking => scoreboard.winner.outcome.lens.blur
+  :leaking => @exhibit.outcome.lens.blur
 }
 
 pub live outcome = @current.outcome(lesson.puzzle, @blurred)
@@ -27,7 +30,7 @@ tested claim @outcome.people == lesson.people and @outcome.lens.visible == lesso
 tested claim if @current != :revealing { @outcome.goal == lesson.goal }
 tested claim if @current == :by_hand { @outcome == attempt.outcome }
 
-tested claim if @current == :leaking { @outcome == scoreboard.winner.outcome }
+tested claim if @current == :leaking { @outcome == @exhibit.outcome }
 
 tested claim if @current == :comparing and class_list.shown is some(shown) {
   shown.setup == lesson.chosen and @outcome.lens.blur == shown.blur

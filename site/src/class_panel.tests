@@ -209,3 +209,39 @@ test "adding, showing and removing answers leaves your own blur and your best al
   tab.click("Undo")
   expect huddle_labels(tab) == ["6 people: 20–44", "6 people: 45–59"]
 }
+
+// Returns whose blur The catch shows, its meter and its headline, and goes back to The class.
+fn the_catch(tab: BrowserTab) -> Text {
+  tab.click("Next: find the catch")
+  seen = "{tab.texts(css(".introduction"))[0].cut('.').0}, {meter(tab)}, {headline(tab)}"
+  tab.click("The class")
+  seen
+}
+
+test "the catch shows the top row if it beat the page, whichever row was pressed" {
+  tab = after_second_tries()
+  tab.click("Show Cy's answer")
+  expect the_catch(tab) == "This is Ada's blur, 18.2%, 8 of 12 can still be picked out"
+  press_all(tab, ["Remove Ada", "Remove Eli"])
+  expect the_catch(tab) == "This is Ben's blur, 45.5%, 6 of 12 can still be picked out"
+  press_all(tab, ["Remove Ben", "Remove Zoë & Al"])
+  expect the_catch(tab) == "This is the page's blur, 47.0%, 7 of 12 can still be picked out"
+}
+
+test "the catch passes over a row with no place, and gives a tie to your own best" {
+  tab = band_the_twelve([45])
+  tab.click("The class")
+  _ = add_answers(tab, link("Al", [27, 32, 47, 52]))
+  expect class_rows(tab) == ["Al 3 still need more company 15.2%"]
+  expect the_catch(tab).starts_with("This is your best blur, 45.5%")
+  _ = add_answers(tab, link("Ben", [41]))
+  expect the_catch(tab).starts_with("This is your best blur, 45.5%")
+  _ = add_answers(tab, link("Eli", [33, 51]))
+  expect the_catch(tab).starts_with("This is Eli's blur, 27.3%")
+
+  // Eli's lead takes nothing from the student's own, and counts at no other size.
+  tab.click("Your turn")
+  expect tab.is_visible(css(".is-ahead"))
+  press_all(tab, ["The class", "At least 6"])
+  expect the_catch(tab).starts_with("This is the page's blur, 100.0%")
+}

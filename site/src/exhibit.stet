@@ -1,16 +1,20 @@
 // The blur that the last chapter holds up, to show that even a success can leak.
+import ./answer { Name }
 import ./planner { Plan }
 import ./puzzle { Outcome }
+import ./roster { Roster }
 import ./scores { Scores }
 
-pub type Exhibit { pub readonly outcome: Outcome, pub readonly is_students: Bool }
+pub type Maker = page | student | classmate(Name)
+
+pub type Exhibit { pub readonly outcome: Outcome, pub readonly maker: Maker }
   // This is what lets `introduction` say so in fixed words.
   claim every huddle in @outcome.huddles { huddle.members.size >= @outcome.goal }
 
 pub fn Exhibit.of_plan(plan: Plan) -> Exhibit {
-  claim result.outcome == plan.puzzle.outcome(plan.answer()) and not result.is_students
+  claim result.outcome == plan.puzzle.outcome(plan.answer()) and result.maker == :page
 
-  Exhibit { outcome: plan.puzzle.outcome(plan.answer()), is_students: false }
+  Exhibit { outcome: plan.puzzle.outcome(plan.answer()), maker: :page }
 }
 
 // The student's best at the same puzzle takes this one's place, if it lost less.
@@ -18,19 +22,35 @@ pub fn Exhibit.or_better(self, bests: Scores) -> Exhibit {
   claim result.outcome.people == @outcome.people and result.outcome.goal == @outcome.goal
   claim result.outcome.lens.visible == @outcome.lens.visible
   claim result == self
-    or (result.is_students
+    or (result.maker == :student
       and result.outcome.lost < @outcome.lost
       and bests.best_against(@outcome) == result.outcome)
   claim if bests.best_against(@outcome) is some(best) { result.outcome.lost <= best.lost }
 
   if bests.best_against(@outcome) is some(best) and best.lost < @outcome.lost {
-    return Exhibit { outcome: best, is_students: true }
+    return Exhibit { outcome: best, maker: :student }
+  }
+
+  self
+}
+
+// So does the top row of the class's list for that puzzle, if it has a place and lost less.
+pub fn Exhibit.or_top_of(self, list: Roster) -> Exhibit {
+  if list.rows().first() is some(top)
+      and top.place is not none
+      and top.entry.outcome.lost < @outcome.lost {
+    return Exhibit { outcome: top.entry.outcome, maker: :classmate(top.entry.answer.name) }
   }
 
   self
 }
 
 pub fn Exhibit.introduction(self) -> Text {
-  whose = if @is_students { "your best" } else { "the page's" }
+  whose = match @maker {
+    :page => "the page's"
+    :student => "your best"
+    :classmate(name) => "{name}'s"
+  }
+
   "This is {whose} blur. Every huddle is large enough, and here are two ways that it can still go wrong."
 }

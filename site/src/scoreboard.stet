@@ -53,7 +53,7 @@ pub view Scoreboard() {
     }
   }
 
-  <div class="scoreboard" class.is-ahead={@winner.is_students}>
+  <div class="scoreboard" class.is-ahead={@winner.maker == :student}>
     <Icon name={icons.trophy}/>
     <span role="status">{standing(@best?.lost, playback.answer.lost, @is_pages_own)}</span>
     if @best is some(best) and best.lens.blur != attempt.blurred {
