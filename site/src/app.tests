@@ -78,7 +78,7 @@ test "a damaged link opens the usual crowd" {
 test "pressing things at random breaks nothing" {
   set_time_limit(120s)
   tab = open_tab("/?lesson=3-16-3-neighborhood-pet-hobby-age")
-  tab.click(each("Reveal", "Blur", "Your turn"))
+  tab.click(each("Reveal", "Blur", "Your turn", "The class"))
   tab.run_random_steps(40)
 }
 

@@ -4,7 +4,7 @@ import ./facts { Fact }
 import ./model { Marks, Model }
 import ./planner
 import ./puzzle { Goal, Puzzle }
-import ./reading { count_huddles, headline, huddle_labels, meter, press_all }
+import ./reading { address_in, class_rows, count_huddles, hand_in, headline, huddle_labels, meter, press_all }
 
 with test_tabs
 
@@ -197,6 +197,32 @@ test "a student's turn agrees with the plain model" (
   set_time_limit(120s)
   var both = start(number, 12 + number % 12, goal, Fact.all.filter(fact => not hidden[Int(fact)]))
   both.play(steps)
+}
+
+fn scene_of(tab: BrowserTab) -> List<Text> {
+  huddle_labels(tab) + tab.texts(css(".verdict, .meter, .fact-card h3"))
+}
+
+test "a teacher sees what the student saw, with a place just if the plain model gives one" (
+  number: CrowdNumber,
+  goal: Goal,
+  hidden: [Bool; 4],
+  steps: Steps,
+) {
+  set_time_limit(120s)
+  var both = start(number, 12 + number % 12, goal, Fact.all.filter(fact => not hidden[Int(fact)]))
+  both.tab.click("Your turn")
+  for step in steps { both.take_step(step) }
+  if both.model.visible.is_empty() { both.take_step(:switch(:age)) }
+
+  teacher = open_tab(address_in(hand_in(both.tab, "Ada")), browser: "teacher")
+  expect scene_of(teacher) == scene_of(both.tab)
+
+  pages = both.pages_marks()
+  is_pages_own = both.model.visible.all(fact => both.model.marks.agrees_on(fact, pages))
+  [row] = class_rows(teacher) else panic("there should be one row")
+  expect row.starts_with("1 Ada") == (both.model.count_short() == 0 and not is_pages_own)
+  expect row.ends_with(" {both.model.percent_lost().to_fixed(1)}%")
 }
 
 test "the largest crowd agrees with the plain model, through every kind of step" {

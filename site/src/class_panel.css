@@ -13,7 +13,12 @@ textarea { min-height: 0; height: 3.8rem; resize: none }
   font-size: 0.92rem;
 }
 
-.roster { overflow: hidden; border: 1px solid var(--border); border-radius: 14px }
+.roster > :global(div:has(table)) {
+  margin: 0;
+  padding: 0;
+  border: 1px solid var(--border);
+  border-radius: 14px;
+}
 .roster :global(:is(th, td)) { padding: 0.3rem 0.5rem }
 .roster :global(:is(th, td):first-child) { width: 3.5rem }
 .roster :global(tr:has([aria-current])) { --row-background: var(--secondary) }

@@ -89,7 +89,7 @@ view Standings() {
   live columns = [
     data_table.column("place", "Place", sortable: false),
     data_table.column("name", "Name", sortable: false, cell_class: "wrap"),
-    data_table.column("lost", "Lost", sortable: false, numeric: true),
+    data_table.column("lost", "Lost", sortable: false, width: 76, numeric: true),
     data_table.actions_column("Remove", width: 48),
   ]
   live table =

@@ -74,7 +74,7 @@ pub fn class_rows(tab: BrowserTab) -> List<Text> {
 
 // Pastes the text in The class, and returns what the page says of it.
 pub fn add_answers(tab: BrowserTab, text: Str) -> Text {
-  tab.type("Links that were handed in", text)
+  tab.paste("Links that were handed in", text)
   tab.click("Add answers")
   tab.texts(css(".report")).join("")
 }
