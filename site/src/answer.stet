@@ -23,6 +23,9 @@ pub fn name_from(typed: Str) -> Name? { Name.of(unicode.trim(typed)) }
 pub type Answer { pub readonly name: Name, pub readonly setup: Setup, pub readonly blur: Blur }
 
 pub fn Answer.new(name: Name, chosen: Setup, blurred: Blur) -> Answer {
+  claim result.name == name and result.setup == chosen
+  claim every fact in chosen.visible { result.blur.grouping(fact) == blurred.grouping(fact) }
+
   Answer { name, setup: chosen, blur: blurred.only(chosen.visible) }
 }
 
@@ -77,4 +80,10 @@ fn read_grouping(code: [u8], edit at: Int, fact: Fact, visible: [Fact]) -> Group
   for symbol in code[at..at + fact.value_count] { leaders.push(try symbols.find(symbol)) }
   at += fact.value_count
   Grouping.of(leaders)
+}
+
+// Blurring a fact that's switched off changes nothing in an answer, and so nothing in its link.
+pub proof fn hidden_facts_leave_no_trace(name: Name, chosen: Setup, one: Blur, other: Blur) {
+  require every fact in chosen.visible { one.grouping(fact) == other.grouping(fact) }
+  claim Answer(name, chosen, one) == Answer(name, chosen, other)
 }

@@ -4,7 +4,9 @@ import ./facts { Fact }
 import ./model { Marks, Model }
 import ./planner
 import ./puzzle { Goal, Puzzle }
-import ./reading { address_in, class_rows, count_huddles, hand_in, headline, huddle_labels, meter, press_all }
+import ./reading {
+  address_in, class_rows, count_huddles, hand_in, headline, huddle_labels, meter, press_all,
+}
 
 with test_tabs
 

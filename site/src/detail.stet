@@ -92,3 +92,14 @@ pub proof fn blurring_never_lowers_the_meter(people: [Person], lens: Lens, blurr
     pairs.blurring_hides_no_fewer(people, fact, lens.blur, blurrier)
   }
 }
+
+pub proof fn same_view_same_loss(people: [Person], one: Lens, other: Lens) {
+  require one.has_same_view(other)
+  claim if lost(people, one) returns share {
+    if lost(people, other) returns same { same == share }
+  }
+
+  prove every fact in one.visible {
+    count_hidden(people, fact, one.blur) == count_hidden(people, fact, other.blur)
+  }
+}

@@ -36,6 +36,21 @@ pub fn Exhibit.or_better(self, bests: Scores) -> Exhibit {
 
 // So does the top row of the class's list for that puzzle, if it has a place and lost less.
 pub fn Exhibit.or_top_of(self, list: Roster) -> Exhibit {
+  require list.puzzle.people == @outcome.people and list.puzzle.goal == @outcome.goal
+  require list.puzzle.visible == @outcome.lens.visible
+  claim result.outcome.people == @outcome.people and result.outcome.goal == @outcome.goal
+  claim result.outcome.lens.visible == @outcome.lens.visible
+  claim result == self
+    or (result.outcome.lost < @outcome.lost and any entry in list.entries {
+      list.deserves_place(entry.answer.blur)
+        and result.outcome == entry.outcome
+        and result.maker == :classmate(entry.answer.name)
+    })
+
+  claim every entry in list.entries {
+    if list.deserves_place(entry.answer.blur) { result.outcome.lost <= entry.outcome.lost }
+  }
+
   if list.rows().first() is some(top)
       and top.place is not none
       and top.entry.outcome.lost < @outcome.lost {

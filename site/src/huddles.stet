@@ -27,6 +27,12 @@ pub fn Lens.alike(self, a: Person, b: Person) -> Bool {
   @visible.all(fact => @blur.grouping(fact).together(a.value(fact), b.value(fact)))
 }
 
+// Whether two lenses differ only in the blur of facts that are switched off.
+pub spec fn Lens.has_same_view(self, other: Lens) -> Bool {
+  @visible == other.visible
+    and every fact in @visible { @blur.grouping(fact) == other.blur.grouping(fact) }
+}
+
 pub fn gather(people: [Person], lens: Lens) -> List<Huddle> {
   // Everyone is in a huddle, and nobody is in two.
   claim every person in people {
@@ -200,4 +206,33 @@ pub proof fn blurring_never_exposes_anyone(
 pub proof fn blurrier_keeps_company(people: [Person], lens: Lens, blurrier: Lens, person: Person) {
   require blurrier.visible == lens.visible and blurrier.blur.covers(lens.blur)
   claim count_lookalikes(people, blurrier, person) >= count_lookalikes(people, lens, person)
+}
+
+pub proof fn same_view_same_huddles(people: [Person], one: Lens, other: Lens, goal: Int) {
+  require one.has_same_view(other)
+  claim every huddle in gather(people, one) { gather(people, other).has(huddle) }
+  claim count_exposed(people, one, goal) == count_exposed(people, other, goal)
+
+  prove every a: Person {
+    every b: Person { one.alike(a, b) == other.alike(a, b) }
+  }
+
+  prove every a: Person {
+    people.filter(b => one.alike(a, b)) == people.filter(b => other.alike(a, b))
+  }
+
+  prove every a: Person {
+    count_lookalikes(people, one, a) == count_lookalikes(people, other, a)
+  }
+
+  prove every huddle in gather(people, one) { people.has(huddle.first()) }
+  prove every huddle in gather(people, one) {
+    any twin in gather(people, other) { twin.members.has(huddle.first()) }
+  }
+
+  prove every huddle in gather(people, one) {
+    every twin in gather(people, other) {
+      if twin.members.has(huddle.first()) { twin.members == huddle.members }
+    }
+  }
 }

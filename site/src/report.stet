@@ -20,7 +20,12 @@ pub fn add_all(edit list: Roster, text: Str) -> Report {
     }
 
     fate = list.add(handed)
-    if fate == :other_puzzle { note(edit report.for_other_puzzles, handed.name) } else { report.read += 1 }
+    if fate == :other_puzzle {
+      note(edit report.for_other_puzzles, handed.name)
+    } else {
+      report.read += 1
+    }
+
     if fate == :no_room { note(edit report.without_room, handed.name) }
   }
 
@@ -37,7 +42,9 @@ fn were(count: Int) -> Str {
 
 pub fn Report.text(self) -> Text {
   var text = "Read {@read.with_noun("answer", "answers")} for this puzzle. "
-  text.add(if @damaged == 0 { "No link was" } else { "{@damaged.with_noun("link was", "links were")}" })
+  text.add(
+    if @damaged == 0 { "No link was" } else { "{@damaged.with_noun("link was", "links were")}" }
+  )
   text.add(" damaged.")
   if not @for_other_puzzles.is_empty() {
     whose = wording.list_of(@for_other_puzzles.map(name => "{name}'s"), "and")

@@ -1,4 +1,5 @@
 // The lesson's chapters, and how each one judges the blur that it shows.
+import ./answer { Answer, Name }
 import ./blur { Blur }
 import ./detail
 import ./exhibit { Exhibit }
@@ -6,7 +7,9 @@ import ./huddles { gather }
 import ./leaks { Leak }
 import ./planner { Plan }
 import ./puzzle { Outcome, Puzzle, smallest_goal }
+import ./roster { Roster }
 import ./scores { Scores }
+import ./setup { Setup }
 import ./verdict { Verdict }
 
 pub table Chapter | title: Str  | invitation: Str {
@@ -67,12 +70,37 @@ pub proof fn success_is_judged_by_the_chosen_size(
 }
 
 // The last chapter says that every huddle is large enough, whoever's blur it shows.
-pub proof fn the_catch_shows_a_success(plan: Plan, bests: Scores) {
+pub proof fn the_catch_shows_a_success(plan: Plan, bests: Scores, list: Roster) {
+  require list.puzzle == plan.puzzle
   claim if Exhibit.of_plan(plan) returns pages {
-    if pages.or_better(bests) returns winner {
+    if pages.or_better(bests).or_top_of(list) returns winner {
       if Chapter.leaking.outcome(plan.puzzle, winner.outcome.lens.blur) returns shown {
         every huddle in shown.huddles { huddle.members.size >= plan.puzzle.goal }
       }
     }
   }
+}
+
+// An answer leaves out the facts that are switched off, and that changes nothing in the scene.
+pub proof fn the_class_shows_what_the_student_saw(
+  name: Name,
+  chosen: Setup,
+  asked: Puzzle,
+  blurred: Blur,
+  leak: Leak,
+) {
+  require asked.visible == chosen.visible
+  claim if Chapter.by_hand.outcome(asked, blurred) returns students {
+    if Chapter.comparing.outcome(asked, Answer(name, chosen, blurred).blur) returns teachers {
+      (every huddle in students.huddles { teachers.huddles.has(huddle) })
+        and (every huddle in teachers.huddles { students.huddles.has(huddle) })
+        and teachers.lost == students.lost
+        and Chapter.comparing.judge(teachers, leak) == Chapter.by_hand.judge(students, leak)
+    }
+  }
+
+  (own, handed) = (asked.lens(blurred), asked.lens(Answer(name, chosen, blurred).blur))
+  huddles.same_view_same_huddles(asked.people, own, handed, asked.goal)
+  huddles.same_view_same_huddles(asked.people, handed, own, 2)
+  detail.same_view_same_loss(asked.people, own, handed)
 }
