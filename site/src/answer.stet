@@ -15,7 +15,8 @@ pub const parameter = "handin"
 // These stand for the values of a fact, of which age has the most.
 const symbols = "0123456789abcdefghijklmnopqrstuvwxyzABCD"
 
-pub type Name = Text where 1 <= unicode.grapheme_count(it) <= longest_name
+pub type Name = Text
+  where 1 <= unicode.grapheme_count(it) <= longest_name and unicode.trim(it) == it
 
 pub fn name_from(typed: Str) -> Name? { Name.of(unicode.trim(typed)) }
 
@@ -31,7 +32,16 @@ pub fn Answer.new(name: Name, chosen: Setup, blurred: Blur) -> Answer {
 
 pub fn Answer.code(self) -> Text {
   body = "{@setup.code()}.{blur_code(@blur, @setup.visible)}.{codec.hex(@name)}"
-  "{body}.{Int(crc.crc32(0, body)).hex(8)}"
+  "{body}.{checksum(body)}"
+}
+
+fn checksum(body: Str) -> Text {
+  claim result.size == 8 and not result.has('.')
+
+  var bytes = List<u8>()
+  bytes.put_be32(crc.crc32(0, body))
+  proof codec.hex_digits_match_bytes(bytes)
+  codec.hex(bytes)
 }
 
 // Reads the code that the text starts with, and returns none if that's damaged.
@@ -55,31 +65,106 @@ pub fn find_answers(text: Str) -> List<Answer?> {
 }
 
 fn blur_code(blurred: Blur, visible: [Fact]) -> Text {
+  claim not result.has('.')
+
+  symbols_for(blurred, :neighborhood, visible)
+    + symbols_for(blurred, :pet, visible)
+    + symbols_for(blurred, :hobby, visible)
+    + symbols_for(blurred, :age, visible)
+}
+
+// A fact that's switched off has no symbols.
+fn count_symbols(fact: Fact, visible: [Fact]) -> Int {
+  if visible.has(fact) { fact.value_count } else { 0 }
+}
+
+fn symbols_for(blurred: Blur, fact: Fact, visible: [Fact]) -> Text {
+  claim result.size == count_symbols(fact, visible) and not result.has('.')
+  claim every value in 0..result.size {
+    result[value] == symbols[blurred.grouping(fact).leaders[value]]
+  }
+
   var code = ""
-  for fact in visible {
-    for leader in blurred.grouping(fact).leaders { code.add(symbols[leader..leader + 1]) }
+  for value in 0..count_symbols(fact, visible) {
+    code.push(symbols[blurred.grouping(fact).leaders[value]])
   }
 
   code
 }
 
 fn read_blur(code: [u8], visible: [Fact]) -> Blur? {
-  var at = 0
-  neighborhoods = try read_grouping(code, edit at, :neighborhood, visible)
-  pets = try read_grouping(code, edit at, :pet, visible)
-  hobbies = try read_grouping(code, edit at, :hobby, visible)
-  Blur.of(neighborhoods, pets, hobbies, try read_grouping(code, edit at, :age, visible))
+  pets_at = count_symbols(:neighborhood, visible)
+  hobbies_at = pets_at + count_symbols(:pet, visible)
+  ages_at = hobbies_at + count_symbols(:hobby, visible)
+  if code.size != ages_at + count_symbols(:age, visible) { return none }
+
+  Blur.of(
+    try read_grouping(code[..pets_at], :neighborhood),
+    try read_grouping(code[pets_at..hobbies_at], :pet),
+    try read_grouping(code[hobbies_at..ages_at], :hobby),
+    try read_grouping(code[ages_at..], :age),
+  )
 }
 
-// Reads one fact's symbols, and moves past them. A fact that's switched off has none.
-fn read_grouping(code: [u8], edit at: Int, fact: Fact, visible: [Fact]) -> Grouping? {
-  if not visible.has(fact) { return Grouping.exact(fact.value_count) }
-  if at > code.size - fact.value_count { return none }
+fn read_grouping(code: [u8], fact: Fact) -> Grouping? {
+  if code.is_empty() { return Grouping.exact(fact.value_count) }
 
-  var leaders = List<Int>()
-  for symbol in code[at..at + fact.value_count] { leaders.push(try symbols.find(symbol)) }
-  at += fact.value_count
-  Grouping.of(leaders)
+  // No value is -1, so an unknown symbol is refused.
+  Grouping.of(code.map(symbol => symbols.find(symbol) else -1))
+}
+
+proof fn a_grouping_reads_back(blurred: Blur, fact: Fact, visible: [Fact]) {
+  claim read_grouping(symbols_for(blurred, fact, visible), fact)
+    == blurred.only(visible).grouping(fact)
+
+  prove every value in 0..40 { symbols.find(symbols[value]) == value }
+  prove if visible.has(fact) {
+    symbols_for(blurred, fact, visible).bytes.map(symbol => symbols.find(symbol) else -1)
+      == blurred.grouping(fact).leaders
+  }
+}
+
+proof fn a_blur_reads_back(blurred: Blur, visible: [Fact]) {
+  claim read_blur(blur_code(blurred, visible), visible) == blurred.only(visible)
+
+  a_grouping_reads_back(blurred, :neighborhood, visible)
+  a_grouping_reads_back(blurred, :pet, visible)
+  a_grouping_reads_back(blurred, :hobby, visible)
+  a_grouping_reads_back(blurred, :age, visible)
+}
+
+// An answer comes through its link unchanged, whatever follows the link.
+pub proof fn an_answer_reads_back(name: Name, chosen: Setup, blurred: Blur, text: Str) {
+  require chosen.is_in_order()
+
+  spec handed = Answer(name, chosen, blurred)
+
+  require text.starts_with(handed.code())
+
+  claim Answer.read(text) == handed
+
+  setup.a_setup_reads_back(chosen)
+  a_blur_reads_back(handed.blur, chosen.visible)
+  codec.hex_digits_match_bytes(name)
+  prove handed.blur.only(chosen.visible) == handed.blur
+  prove text.cut('.').0 == chosen.code()
+}
+
+// This is the harm: a link that's cut short, and is read as some other answer.
+pub proof fn a_cut_code_is_damaged(handed: Answer, text: Str) {
+  require handed.code().starts_with(text) and text.size < handed.code().size
+  claim Answer.read(text) is none
+
+  code_shape(handed)
+  if Answer.read(text) is some(other) { code_shape(other) }
+}
+
+proof fn code_shape(handed: Answer) {
+  spec code = handed.code().bytes
+  claim code.size >= 9 and code[code.size - 9] == '.'
+  claim code[..code.size - 9].count_of('.') == 2 and not code[code.size - 8..].has('.')
+
+  codec.hex_digits_match_bytes(handed.name)
 }
 
 // Blurring a fact that's switched off changes nothing in an answer, and so nothing in its link.

@@ -42,6 +42,15 @@ pub fn Blur.of(
   take hobbies: Grouping,
   take ages: Grouping,
 ) -> Blur? {
+  claim every given: Blur {
+    if given.neighborhoods == old neighborhoods
+        and given.pets == old pets
+        and given.hobbies == old hobbies
+        and given.ages == old ages {
+      result == given
+    }
+  }
+
   if neighborhoods.leaders.size != category_count
       or pets.leaders.size != category_count
       or hobbies.leaders.size != category_count

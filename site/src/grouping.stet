@@ -18,6 +18,9 @@ pub fn Grouping.exact(count: Size) -> Grouping {
 // Returns none unless each leader is the lowest value in its group.
 pub fn Grouping.of(take leaders: List<Int>) -> Grouping? {
   claim if result is some(grouping) { grouping.leaders == old leaders }
+  claim (result is not none) == every value, leader in old leaders {
+    0 <= leader <= value and (old leaders)[leader] == leader
+  }
 
   for value, leader in leaders {
     if not (0 <= leader <= value and leaders[leader] == leader) { return none }
