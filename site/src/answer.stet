@@ -40,7 +40,6 @@ fn checksum(body: Str) -> Text {
 
   var bytes = List<u8>()
   bytes.put_be32(crc.crc32(0, body))
-  proof codec.hex_digits_match_bytes(bytes)
   codec.hex(bytes)
 }
 
@@ -127,6 +126,7 @@ proof fn a_grouping_reads_back(blurred: Blur, fact: Fact, visible: [Fact]) {
 proof fn a_blur_reads_back(blurred: Blur, visible: [Fact]) {
   claim read_blur(blur_code(blurred, visible), visible) == blurred.only(visible)
 
+  // The code is these four parts in a row, and each reads back by itself.
   a_grouping_reads_back(blurred, :neighborhood, visible)
   a_grouping_reads_back(blurred, :pet, visible)
   a_grouping_reads_back(blurred, :hobby, visible)
