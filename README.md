@@ -62,19 +62,23 @@ The files are in site/src.
 
 - **People share a huddle exactly when all their visible facts match,** as those are blurred. Everyone is in just one huddle, nobody is counted twice, and switching a fact on never joins two huddles (huddles.stet).
 - **Blurring a fact never splits a huddle,** or leaves anyone with less company (huddles.stet). An age band never has a gap, and combining or cutting changes no other group (blur.stet). The scissors, a cut, going back to another blur, and choosing a smaller size can split a huddle, since they take blur away.
-- **The headline declares success only when every huddle has the chosen size,** and in Blur and Your turn it always does then (scene.stet). After a success, nobody's visible facts fit them alone (puzzle.stet).
+- **The headline declares success only when every huddle has the chosen size,** and in Blur, Your turn and The class it always does then (scene.stet). After a success, nobody's visible facts fit them alone (puzzle.stet).
 - **Success always comes with the words "It doesn't guarantee anonymity."** No headline says "anonymous", "anonymity", "safe", "private" or "protect", and the line under it names anonymity only in that caveat. A leak that misses is put down to luck, and never called a success (verdict.stet).
 - **The headline's counts are exact:** how many are alone, how many need more company, the size that a success names, and how many a leak gives away (verdict.stet). The catch sounds its alarm just when the leak gives someone away (scene.stet).
 - **The page's plan always finishes, with every huddle at the chosen size,** for any crowd of up to 96 that has that many people. It starts from the exact facts, only ever blurs, and stops at its first success (planner.stet).
 - **A larger size's plan has every step of a smaller one's, with the same blur.** So going to the same step of it, a later one or its end never splits a huddle or lowers the meter (planner.stet). That choosing a size lands on such a step is only tested.
 - **The meter's figure is the share of differences that blurring has hidden,** rounded up to a tenth of a percent. Two people who differ in one visible fact make one difference. It's 0 for exact facts, is above 0 once any difference is hidden, and never falls as facts are blurred (detail.stet, against a separate count in pairs.stet).
 - **A student's best is never the page's own blur,** even if a save holds that. It's the lowest of the other successes that were noted for the same people, facts and size. A tie keeps the earlier one, and neither the page's blur nor another puzzle disturbs it (scores.stet).
-- **The catch's blur has every huddle at the chosen size,** as its words say. It's the student's best if that lost less, and otherwise the page's (exhibit.stet, scene.stet).
+- **An answer's code reads back as the same name, puzzle and blur,** whatever follows it, and one that's cut short is damaged. Facts that are switched off leave no trace in it (answer.stet). Finding the codes in a chat, and noticing one that's altered, are only tested.
+- **An answer has the same huddles, headline and meter in The class as in Your turn** (scene.stet). That the huddles are drawn in the same order is only tested.
+- **Whatever a link or a save holds, an answer has a place just when every huddle has the chosen size and it isn't the page's own blur.** Its place is one more than the number of placed answers that lost less, and it's never listed under one that lost more or has no place (roster.stet). The alphabetical order is only tested.
+- **A list has at most 60 rows, one to a name, all for its own puzzle.** A new answer takes its name's row by the rule above, and adding or removing one changes nobody else's answer (roster.stet). Which spellings count as one name is only tested.
+- **The catch's blur has every huddle at the chosen size,** as its words say. Neither the page's blur, the student's best nor any placed answer lost less. A tie goes to the page and then to the student, and a classmate's blur comes with their name (exhibit.stet, scene.stet). That a tie between classmates goes to the top row is only tested.
 - **A leak gives away just those whom its story says:** whoever has their huddle's only sweater of a color, or everyone in a huddle that agrees on the secret (leaks.stet).
 
 ## Where the proofs stop
 
-- They cover plain functions, and not the page's state or views. That each chapter is given the chosen puzzle and the right blur, that each attempt is noted against the end of the page's plan, and that the answers are drawn, is only tested.
+- They cover plain functions, and not the page's state or views. That each chapter is given the chosen puzzle and the right blur, that each attempt is noted against the end of the page's plan, that the class's list is given that plan, and that the results are drawn, is only tested.
 - The plan, the huddles and the headline are proved to finish without a panic, apart from the meter's arithmetic, which is checked at run time. The other claims are about calls that return.
 - That a puzzle has at most 96 people, and no fewer than the chosen size, is checked at run time as it's made. Every size that the page offers is proved to pass.
 
@@ -83,15 +87,18 @@ The files are in site/src.
 - That each chapter judges the chosen crowd, facts and size. The tested claims in chapters.stet check it after each event of every page test.
 - That the other prose promises no anonymity. promises.tests searches the source and the styles for words such as "anonymous", "safe" and "guarantee", outside three disclaimers. A promise in other words would get past it, except in a verdict, each kind of which verdict.tests reads in full.
 - Your turn's rugs, faces, headline, meter and scoreboard, against a plain model, on generated crowds, presses and reloads and on one crowd of 96 (chapters.tests, model.tests). The model is told where the page's plan ends. Blur and The catch are read back on generated crowds too.
+- That adding, showing or removing answers leaves your own blur and your best alone (class_panel.tests, class_list.tests).
+- The list against a plain one, on generated answers and removals (roster.tests). That a link opens on the scene that its student saw, on generated crowds and presses (chapters.tests).
+- What a name may be, what the page says of a pasted text, why a row has no place, which row shows, and that names stay plain text and out of the headline.
 - Which moves the plan picks, how wide the bands become, and that what's said of each step is true of the crowd (wording.tests).
 - Which step shows after any presses of the player and the sizes (blur_panel.tests).
 - That two people's tags and records match just where their blurred facts do (records.tests).
 - That people stand on their own rug, and that rugs don't overlap. The labels, the records, the leaks' pins and the raised collar are read back for twelve people, against answers that were worked out by hand.
-- Saving a student's work, and carrying on when a save is damaged or the storage is full.
-- The controls, Undo, the playback, the link and the fit on a phone, which includes the longest card at four sizes of screen.
+- Saving a student's work and the class's lists, and carrying on when a save is damaged or the storage is full.
+- The controls, Undo, the playback, the link and the fit on a phone, which includes the longest card at four sizes of screen, and a full list with the longest name. Nothing checks what the page says when a browser won't copy a link.
 
 Nothing checks the animations.
 
 ## Stet's parts
 
-The page uses the look, icons, tabs, tooltips, toasts, extra/undo and extra/data_table. It leaves out extra/sortable, which orders rows and moves them between lists, since groups here have no order, and merge whole or vanish. It leaves out extra/zoomable since the whole crowd should stay in view. When tags would be too small to read they're dropped, and a press on a face gives that person's facts.
+The page uses the look, icons, tabs, dialog, tooltips, toasts, extra/undo, extra/text_order and extra/data_table, which draws the records and the class's list. It leaves out extra/sortable, which orders rows and moves them between lists, since groups here have no order, and merge whole or vanish. It leaves out extra/zoomable since the whole crowd should stay in view. When tags would be too small to read they're dropped, and a press on a face gives that person's facts.
