@@ -3,7 +3,7 @@
 A lesson about privacy, on one web page. An invented crowd splits into huddles as ordinary facts come to light, and anyone who's left alone ducks into a turtleneck.
 
 1. **Reveal.** Make a crowd of 12 to 96, and switch on neighborhoods, pets, hobbies and ages.
-2. **Blur.** Choose a huddle size from 2 to 8, and watch the page widen age bands and combine categories until every huddle has it. A scarf measures the detail that's lost.
+2. **Blur.** Choose a huddle size of 2 to 8, 10, 15 or 20, and watch the page widen age bands and combine categories until every huddle has it. A scarf measures the detail that's lost.
 3. **Your turn.** Try to lose less. Press two categories to combine them, the scissors to take one out, and an age to join or cut a band there. The page's method is shortsighted on purpose, so it can often be beaten, though not always. "Hand in" gives a link to your answer.
 4. **The class.** Paste the links that were handed in, or a whole chat, and see who lost least. Press a row to show that answer on the crowd.
 5. **The catch.** See a sweater's color, or a secret that a whole huddle shares, give people away all the same.
@@ -19,7 +19,12 @@ It's written in Stet, whose pages are experimental, and has only been tried in C
 
 ## How it behaves
 
-- **The page's plan for a size carries on from its plan for the size below,** and adds steps until its first success, or none if the huddles are large enough already. So a numbered step shows the same blur at every size whose plan reaches it. The headline judges the chosen size at every step.
+- **The size is never larger than the crowd,** since no blur could reach it. The sizes came without a rule for crowds of 12 to 19, so the owner may want to look at this one.
+  - A size that's too large still shows, but can't be pressed, and a line under the sizes says why. A size that equals the crowd can be chosen.
+  - Shrinking the crowd below the size lowers the size to the largest that fits, and a notice says so. Growing the crowd again doesn't raise it.
+  - A lesson's or an answer's link that asks for more people than its crowd has is damaged.
+- **All ten sizes show at once,** on a phone too, in every chapter after Reveal. A link that names a number between them, such as 9 or 11, is damaged.
+- **The page's plan for a size carries on from its plan for the size below,** working up through every number between them. It adds steps until its first success, or none if the huddles are large enough already. So a numbered step shows the same blur at every size whose plan reaches it. The headline judges the chosen size at every step.
 - **Someone who's at the end of the plan stays at the end** when they choose another size, even if it was a smaller size that brought them there. Someone who hasn't taken a step stays at the start, even if the plan has no steps.
 - **The page's own blur isn't a student's score.** A blur is the page's own when every fact that's switched on has the same groups or bands as at the end of the plan for the chosen size, however it was reached. The scoreboard says so while it's showing, unless no blurring is needed. A different blur that loses as much ties, and the page's blur for another size counts like any other.
 - **The page doesn't search for whether it can be beaten,** and its challenge says that it can't always be done.
