@@ -34,6 +34,9 @@ body { background: var(--paper) }
 
 main { padding: 1rem 1.5rem }
 
+/* This is more than any chapter adds to Reveal's height. */
+main.is-arriving { padding-bottom: 200rem }
+
 /* stage.stet works out the floor's size from these measurements. */
 .classroom {
   display: grid;

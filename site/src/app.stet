@@ -13,8 +13,17 @@ import ./stage { Stage }
 
 const config = site.Config { base: "./" }
 
+// A reload opens at Reveal, which may be too short to scroll back to where the reader was. Until it
+// gets there the page keeps being pulled that way, even from under a click, so it begins with room.
+var is_arriving = true
+
+task arrive {
+  _ = await Window.next_frame()
+  @is_arriving = false
+}
+
 view Page() {
-  <main>
+  <main class.is-arriving={@is_arriving}>
     <div class="classroom">
       <Masthead/>
       <Scene/>

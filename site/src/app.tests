@@ -82,6 +82,31 @@ test "pressing things at random breaks nothing" {
   tab.run_random_steps(40)
 }
 
+test "a reload from further down than Reveal reaches goes to its end, and then lets the page go" {
+  set_time_limit(120s)
+  tab = open_tab("/?lesson=3-16-3-neighborhood-pet-hobby-age")
+  tab.resize(1280, 800)
+  tab.click("Your turn")
+  tab.scroll_by(css(".masthead"), 0.0, 400.0)
+  wait(1s)
+  tab.reload()
+  whole = tab.bounding_box(css("html"))
+  expect whole.y < 0.0 and (whole.y + whole.height - 800.0).abs() < 1.0
+  tab.click("Blur")
+  expect tab.attribute("Blur", "aria-selected") == "true"
+}
+
+test "a reload comes back to the reader's place in the records" {
+  set_time_limit(120s)
+  tab = open_tab("/?lesson=1-96-3-pet-age")
+  tab.click("Show the records")
+  tab.scroll_by(css(".notes"), 0.0, 400.0)
+  wait(1s)
+  place = tab.bounding_box(css("html")).y
+  tab.reload()
+  expect place < -400.0 and tab.bounding_box(css("html")).y == place
+}
+
 test "in a real browser, each rug has its own huddle standing on it" {
   set_time_limit(120s)
   tab = open_tab("/?lesson=1-12-3")

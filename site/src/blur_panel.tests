@@ -2,10 +2,11 @@ import test_tabs { BrowserTab, css, open_tab, role, wait }
 import ./crowd { CrowdNumber }
 import ./detail
 import ./planner
-import ./puzzle { Goal, Puzzle }
+import ./puzzle { Puzzle }
 import ./reading {
   count_hiding, count_huddles, drawn_with, headline, huddle_labels, meter, open_twelve, press_all,
 }
+import ./setup { OfferedGoal }
 
 with test_tabs
 
@@ -150,16 +151,18 @@ test "someone who came to the end by choosing a smaller size stays at the end" {
   expect place(tab) == "Step 8 of 8."
 }
 
-type Press = forward | back | skip | choose(Goal)
+type Press = forward | back | skip | choose(OfferedGoal)
 type Presses = List<Press> where it.size <= 12
 
 test "the step and its blur follow any presses of the player and the sizes" (
   number: CrowdNumber,
+  is_larger: Bool,
   presses: Presses,
 ) {
   set_time_limit(120s)
-  var puzzle = Puzzle { people: crowd.invent(number, 12), visible: [:pet, :age], goal: 8 }
-  tab = open_tab("/?lesson={number}-12-8-pet-age")
+  (size, largest) = if is_larger { (40, 20) } else { (12, 10) }
+  var puzzle = Puzzle { people: crowd.invent(number, size), visible: [:pet, :age], goal: largest }
+  tab = open_tab("/?lesson={number}-{size}-{largest}-pet-age")
   press_all(tab, ["Blur", "Skip to the end", "Step back"])
 
   // Every size shows some step of the largest size's plan.
@@ -179,7 +182,7 @@ test "the step and its blur follow any presses of the player and the sizes" (
         tab.click("Skip to the end")
         step = last
       }
-      :choose(goal) => {
+      :choose(goal) if goal <= largest => {
         tab.click("At least {goal}")
         was_at_end = step == last
         puzzle = Puzzle { ..puzzle, goal }

@@ -3,10 +3,11 @@ import ./crowd { AgeValue, CategoryValue, CrowdNumber }
 import ./facts { Fact }
 import ./model { Marks, Model }
 import ./planner
-import ./puzzle { Goal, Puzzle }
+import ./puzzle { Puzzle }
 import ./reading {
   address_in, class_rows, count_huddles, hand_in, headline, huddle_labels, meter, press_all,
 }
+import ./setup { OfferedGoal }
 
 with test_tabs
 
@@ -17,7 +18,7 @@ type Step =
   | widen
   | copy_the_page
   | undo
-  | choose(Goal)
+  | choose(OfferedGoal)
   | switch(Fact)
   | reload
 
@@ -30,6 +31,8 @@ data Lesson {
   undone_to: List<Marks> = [],
   bests: Map<(Int, List<Fact>), F64> = Map(),
 }
+
+fn few_people(number: Int, goal: Int) -> Int { max(12, goal) + number % 12 }
 
 fn start(number: Int, size: Int, goal: Int, visible: List<Fact>) -> Lesson {
   facts = visible.map(fact => "-{fact.name}").join("")
@@ -77,6 +80,8 @@ fn Lesson.take_step(edit self, step: Step) {
       return
     }
     :choose(goal) if not shows.is_empty() => {
+      expect @tab.is_disabled("At least {goal}") == (goal > @model.people.size)
+      if goal > @model.people.size { return }
       @tab.click("At least {goal}")
       @model.goal = goal
     }
@@ -192,12 +197,13 @@ fn Lesson.play(edit self, steps: [Step]) {
 
 test "a student's turn agrees with the plain model" (
   number: CrowdNumber,
-  goal: Goal,
+  goal: OfferedGoal,
   hidden: [Bool; 4],
   steps: Steps,
 ) {
   set_time_limit(120s)
-  var both = start(number, 12 + number % 12, goal, Fact.all.filter(fact => not hidden[Int(fact)]))
+  var both =
+    start(number, few_people(number, goal), goal, Fact.all.filter(fact => not hidden[Int(fact)]))
   both.play(steps)
 }
 
@@ -207,12 +213,13 @@ fn scene_of(tab: BrowserTab) -> List<Text> {
 
 test "a teacher sees what the student saw, with a place just if the plain model gives one" (
   number: CrowdNumber,
-  goal: Goal,
+  goal: OfferedGoal,
   hidden: [Bool; 4],
   steps: Steps,
 ) {
   set_time_limit(120s)
-  var both = start(number, 12 + number % 12, goal, Fact.all.filter(fact => not hidden[Int(fact)]))
+  var both =
+    start(number, few_people(number, goal), goal, Fact.all.filter(fact => not hidden[Int(fact)]))
   both.tab.click("Your turn")
   for step in steps { both.take_step(step) }
   if both.model.visible.is_empty() { both.take_step(:switch(:age)) }
@@ -233,20 +240,20 @@ test "the largest crowd agrees with the plain model, through every kind of step"
   both.play([
     :widen, :switch(:hobby), :switch(:neighborhood), :widen, :widen, :combine(:pet, 5, 4),
     :combine(:pet, 2, 3), :combine(:pet, 3, 5), :take_out(:pet, 2), :choose(2), :press_age(39),
-    :undo, :press_age(20), :reload, :choose(8), :copy_the_page,
+    :undo, :press_age(20), :reload, :choose(8), :copy_the_page, :choose(20), :copy_the_page,
   ])
 }
 
 test "the page's own blur succeeds at its last step alone, and that's what the catch shows" (
   number: CrowdNumber,
-  goal: Goal,
+  goal: OfferedGoal,
   hidden: [Bool; 3],
 ) {
   set_time_limit(120s)
 
   // With their ages showing, so few people always need some blurring.
   visible = Fact.all.filter(fact => fact == :age or not hidden[Int(fact)])
-  tab = start(number, 12 + number % 12, goal, visible).tab
+  tab = start(number, few_people(number, goal), goal, visible).tab
   tab.click("Blur")
   loop {
     is_met = drawn_sizes(tab).all(size => size >= goal)

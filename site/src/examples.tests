@@ -3,8 +3,7 @@ import ./answer { Answer }
 import ./blur { Blur }
 import ./crowd { AgeValue, CategoryValue, Person }
 import ./facts { Fact }
-import ./puzzle { Goal }
-import ./setup { Setup }
+import ./setup { OfferedGoal, Setup }
 
 // Ann, Bo and Cy live at the Harbor, and Di and Ed in the Old Town. Cy has a cat, Ed has a fish and
 // the rest have dogs. They're 20, 24, 25, 39 and 40, and they all play soccer.
@@ -42,7 +41,7 @@ pub fn bands_from(ages: [Int]) -> Blur {
 }
 
 // An answer to the puzzle of the twelve people in reading.tests, with just their ages showing.
-pub fn banded_answer(name: Str, ages: [Int], goal: Goal = 3) -> Answer {
+pub fn banded_answer(name: Str, ages: [Int], goal: OfferedGoal = 3) -> Answer {
   Answer(name, Setup { crowd_size: 12, goal, visible: [:age] }, bands_from(ages))
 }
 

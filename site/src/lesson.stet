@@ -4,8 +4,8 @@ import router
 import ./answer { Answer }
 import ./crowd { CrowdSize, last_crowd_number }
 import ./facts { Fact }
-import ./puzzle { Goal, Puzzle }
-import ./setup { Setup }
+import ./puzzle { Puzzle }
+import ./setup { OfferedGoal, Setup }
 
 // The answer whose link opened the page, if one did and it isn't damaged.
 pub var opened = Answer.read(router.query(answer.parameter) else "")
@@ -43,9 +43,11 @@ pub fn set_visible(fact: Fact, is_on: Bool) {
 
 pub fn show_every_fact() { @chosen.visible = Fact.all.list() }
 
-pub fn set_goal(size: Goal) { @chosen.goal = size }
+pub fn set_goal(size: OfferedGoal) {
+  @chosen = @chosen.with_goal(size) else panic("a size that's too large is disabled")
+}
 
-pub fn set_crowd_size(size: CrowdSize) { @chosen.crowd_size = size }
+pub fn set_crowd_size(size: CrowdSize) { @chosen = @chosen.with_crowd_size(size) }
 
 // Picks any crowd but the present one.
 pub fn new_crowd() {

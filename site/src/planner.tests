@@ -28,12 +28,12 @@ test "age bands stop widening once they are wide enough" {
 
 test "every plan ends in success" (number: CrowdNumber, goal: Goal, switches: [Bool; 4]) {
   visible = Fact.all.filter(fact => switches[Int(fact)])
-  puzzle = Puzzle { people: crowd.invent(number, 12 + number % 20), visible, goal }
+  puzzle = Puzzle { people: crowd.invent(number, max(12, goal) + number % 20), visible, goal }
   expect puzzle.outcome(plan(puzzle).answer()).is_success()
 }
 
 test "the largest crowd gets a plan for every goal" {
-  puzzle = Puzzle { people: crowd.invent(1, 96), visible: Fact.all.list(), goal: each(2..9) }
+  puzzle = Puzzle { people: crowd.invent(1, 96), visible: Fact.all.list(), goal: each(2..21) }
   expect puzzle.outcome(plan(puzzle).answer()).is_success()
   expect not puzzle.outcome(Blur.exact()).is_success()
 }
@@ -51,7 +51,7 @@ test "each size's plan begins with the plan for the size below, and adds its own
   visible = Fact.all.filter(fact => not hidden[Int(fact)])
   people = crowd.invent(number, 12 + number % 20)
   var expected = List<Move>(), blurred = Blur.exact()
-  for goal in 2..=8 {
+  for goal in 2..=min(20, people.size) {
     puzzle = Puzzle { people, visible, goal }
     while not puzzle.outcome(blurred).is_success() {
       move = best_move(puzzle, blurred)

@@ -2,7 +2,7 @@
 import ./exhibit { Exhibit }
 import ./lesson
 import ./planner
-import ./puzzle { Goal }
+import ./setup { OfferedGoal }
 
 // Someone who's at the end stays there when they choose another size, so they can compare answers.
 type Position = step(Int) | end
@@ -20,7 +20,7 @@ pub fn go_to(number: Int) {
   @position = if number >= @last_step { :end } else { :step(max(number, 0)) }
 }
 
-pub fn choose_goal(size: Goal) {
+pub fn choose_goal(size: OfferedGoal) {
   // A shorter plan may have brought them to its end. Someone who hasn't begun stays at the start,
   // even of a plan with no steps.
   if @position != :step(0) { go_to(@step) }

@@ -1,23 +1,19 @@
 // The problem that the teacher sets, and how a blur fares at it.
 import ./blur { Blur }
-import ./crowd { CrowdSize, Person, largest_crowd }
+import ./crowd { Person, largest_crowd }
 import ./detail { Share }
 import ./facts { Fact }
 import ./huddles { Huddle, Lens, count_exposed, gather, members_of_small_huddles }
 
 pub const smallest_goal = 2
-pub const largest_goal = 8
+pub const largest_goal = 20
 
-// How many people every huddle should have.
+// How many people every huddle should have. The page's plan works through every one of these,
+// though a teacher is offered only some.
 pub type Goal = Int where smallest_goal <= it <= largest_goal
 
 pub data Puzzle { people: List<Person>, visible: List<Fact>, goal: Goal }
   where goal <= people.size <= largest_crowd
-
-// Any crowd that the page can invent makes a puzzle with any size that it offers.
-claim every size: CrowdSize {
-  every goal: Goal { goal <= size <= largest_crowd }
-}
 
 pub fn Puzzle.lens(self, blurred: Blur) -> Lens { Lens { visible: @visible, blur: blurred } }
 

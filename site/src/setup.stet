@@ -1,13 +1,48 @@
 // A lesson's setup, as it's written in the page's address.
-import ./crowd { CrowdNumber, CrowdSize }
+import ./crowd { CrowdNumber, CrowdSize, largest_crowd }
 import ./facts { Fact }
 import ./puzzle { Goal }
+
+pub type OfferedGoal = Goal where it is 2..=8 | 10 | 15 | 20
+
+pub const offered_goals: List<OfferedGoal> = [2, 3, 4, 5, 6, 7, 8, 10, 15, 20]
+
+claim every goal: OfferedGoal { offered_goals.has(goal) }
 
 pub data Setup {
   crowd_number: CrowdNumber = 1,
   crowd_size: CrowdSize = 48,
-  goal: Goal = 3,
+  goal: OfferedGoal = 3,
   visible: List<Fact> = [],
+}
+  // No blur could give a huddle more people than the crowd has.
+  where goal <= crowd_size
+
+// Any setup makes a puzzle, whether it came from the controls, a link or a save.
+claim every chosen: Setup { chosen.goal <= chosen.crowd_size <= largest_crowd }
+
+// Returns none if the crowd is too small for that size.
+pub fn Setup.with_goal(self, goal: OfferedGoal) -> Setup? {
+  claim (result is none) == (goal > @crowd_size)
+  claim if result is some(changed) { changed == Setup { ..self, goal } }
+
+  if goal > @crowd_size { return none }
+  Setup { ..self, goal }
+}
+
+// The size stays if the new crowd can fill it, and otherwise falls to the largest that it can.
+pub fn Setup.with_crowd_size(self, crowd_size: CrowdSize) -> Setup {
+  claim result.crowd_size == crowd_size
+  claim result.crowd_number == @crowd_number and result.visible == @visible
+  claim if @goal <= crowd_size {
+    result.goal == @goal
+  } else {
+    every goal: OfferedGoal { goal <= result.goal or goal > crowd_size }
+  }
+
+  goal = offered_goals.last_where(size => size <= min(@goal, crowd_size))
+    else panic("every crowd can fill the smallest size")
+  Setup { ..self, crowd_size, goal }
 }
 
 // Gives a text such as "7-48-3-pet-age".
@@ -23,9 +58,8 @@ pub fn Setup.read(code: Str) -> Setup? {
   Setup {
     crowd_number: try CrowdNumber.of(try number.to_int()),
     crowd_size: try CrowdSize.of(try size.to_int()),
-    goal: try Goal.of(try goal.to_int()),
     visible: Fact.all.filter(fact => parts.has(fact.name)),
-  }
+  }.with_goal(try OfferedGoal.of(try goal.to_int()))
 }
 
 // Whether no fact is repeated or out of its usual order, as is true of any setup that the page

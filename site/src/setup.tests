@@ -11,3 +11,12 @@ test "a damaged code is refused" {
 test "a fact that's repeated or unknown is ignored" {
   expect Setup.read("1-48-3-age-pet-age-shoes") == Setup { visible: [:pet, :age] }
 }
+
+test "a code is read just if its size is offered, and its crowd can fill that" {
+  for people in [12, 14, 15, 19, 20, 96] {
+    for goal in 0..=97 {
+      is_good = [2, 3, 4, 5, 6, 7, 8, 10, 15, 20].has(goal) and goal <= people
+      expect Setup.read("1-{people}-{goal}-pet")?.goal == if is_good { some(goal) } else { none }
+    }
+  }
+}

@@ -58,7 +58,8 @@ test "what's said of each step is true of the crowd" (
   hidden: [Bool; 4],
 ) {
   visible = Fact.all.filter(fact => not hidden[Int(fact)])
-  plan = planner.plan(Puzzle { people: crowd.invent(number, 12 + number % 20), visible, goal })
+  people = crowd.invent(number, max(12, goal) + number % 20)
+  plan = planner.plan(Puzzle { people, visible, goal })
   for step, move in plan.moves {
     (earlier, later) = (plan.blurs[step], plan.blurs[step + 1])
     changed = visible.filter(fact => earlier.grouping(fact) != later.grouping(fact))
