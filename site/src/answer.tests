@@ -54,6 +54,8 @@ test "a right checksum doesn't get a bad puzzle, blur or name through" {
   expect Answer.read(signed("1-12-3-pet.012345.416461")) is not none
   body = each(
     "1-12-1-pet.012345.416461",
+    "1-12-9-pet.012345.416461",
+    "1-12-15-pet.012345.416461",
     "1-12-3-pet-shoes.012345.416461",
     "1-12-3-pet.01234.416461",
     "1-12-3-pet.0123450.416461",

@@ -4,7 +4,8 @@ import ./detail
 import ./planner
 import ./puzzle { Puzzle }
 import ./reading {
-  count_hiding, count_huddles, drawn_with, headline, huddle_labels, meter, open_twelve, press_all,
+  count_hiding, count_huddles, drawn_sizes, drawn_with, headline, huddle_labels, meter, open_twelve,
+  press_all,
 }
 import ./setup { OfferedGoal }
 
@@ -207,4 +208,56 @@ test "someone who's told to ask for larger huddles sees their plan from the star
   expect tab.has_text(role(:tabpanel), "large enough already")
   tab.click("At least 8")
   expect meter(tab) == "0.0%" and tab.is_visible("Blur the facts")
+}
+
+test "the plan carries on from 8 to 10, 15 and 20, and the address follows" {
+  tab = open_tab("/?lesson=1-96-8-pet")
+  press_all(tab, ["Blur", "Skip to the end"])
+  expect place(tab) == "Step 1 of 1." and count_huddles(tab) == 5 and meter(tab) == "0.6%"
+
+  tab.click("At least 10")
+  expect place(tab) == "Step 2 of 2." and count_huddles(tab) == 4 and meter(tab) == "2.7%"
+  expect headline(tab) == "Everyone has company, 10 or more to a huddle"
+  expect tab.has_text(css(".verdict"), "It doesn't guarantee anonymity.")
+
+  earlier = huddle_labels(tab)
+  tab.click("At least 15")
+  expect place(tab) == "Step 2 of 2." and huddle_labels(tab) == earlier and meter(tab) == "2.7%"
+  expect headline(tab) == "Everyone has company, 15 or more to a huddle"
+
+  tab.click("At least 20")
+  expect place(tab) == "Step 3 of 3." and meter(tab) == "11.6%"
+  expect drawn_sizes(tab).sorted() == [27, 34, 35]
+  wait(200ms)
+  expect tab.address() == "/?lesson=1-96-20-pet"
+
+  other = open_tab(tab.address())
+  other.click("Blur")
+  expect other.attribute("At least 20", "aria-pressed") == "true"
+}
+
+test "huddles of 11 to 14 are a success at 10, and not at 15" {
+  tab = open_tab("/?lesson=1-48-15-age")
+  press_all(tab, ["Blur", "Step forward"])
+  expect place(tab) == "Step 1 of 3." and meter(tab) == "9.2%"
+
+  tab.click("Step forward")
+  expect meter(tab) == "21.9%" and drawn_sizes(tab).sorted() == [11, 11, 12, 14]
+  expect headline(tab) == "48 of 48 still need more company"
+
+  tab.click("Step forward")
+  expect meter(tab) == "48.1%" and drawn_sizes(tab).sorted() == [22, 26]
+  expect headline(tab) == "Everyone has company, 15 or more to a huddle"
+
+  tab.click("At least 10")
+  expect place(tab) == "Step 2 of 2." and meter(tab) == "21.9%"
+  expect headline(tab) == "Everyone has company, 10 or more to a huddle"
+}
+
+test "the largest crowd, with every fact, reaches the largest size" {
+  set_time_limit(120s)
+  tab = open_tab("/?lesson=1-96-20-neighborhood-pet-hobby-age")
+  press_all(tab, ["Blur", "Skip to the end"])
+  expect place(tab) == "Step 17 of 17." and meter(tab) == "70.7%"
+  expect drawn_sizes(tab).sorted() == [20, 21, 25, 30]
 }

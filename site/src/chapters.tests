@@ -5,7 +5,8 @@ import ./model { Marks, Model }
 import ./planner
 import ./puzzle { Puzzle }
 import ./reading {
-  address_in, class_rows, count_huddles, hand_in, headline, huddle_labels, meter, press_all,
+  address_in, class_rows, count_huddles, drawn_sizes, hand_in, headline, huddle_labels, meter,
+  press_all,
 }
 import ./setup { OfferedGoal }
 
@@ -107,11 +108,6 @@ fn Lesson.pages_marks(self) -> Marks {
   puzzle = Puzzle { people: @model.people, visible: @model.visible, goal: @model.goal }
   answer = planner.plan(puzzle).answer()
   Marks { by_fact: Fact.all.map(fact => answer.grouping(fact).leaders) }
-}
-
-// A huddle's label begins with its size, or with the name of someone who's alone.
-fn drawn_sizes(tab: BrowserTab) -> List<Int> {
-  huddle_labels(tab).map(label => label.cut(' ').0.to_int() else 1)
 }
 
 fn Lesson.compare_floor(self) {

@@ -6,8 +6,8 @@ import ./facts { Fact }
 import ./planner
 import ./puzzle { Puzzle }
 import ./reading {
-  add_answers, band_the_twelve, class_rows, hand_in, headline, huddle_labels, meter, press_all,
-  whose,
+  add_answers, address_in, band_ages, band_the_twelve, class_rows, hand_in, headline, huddle_labels,
+  meter, press_all, whose,
 }
 import ./scene { Chapter }
 import ./setup { Setup }
@@ -250,6 +250,36 @@ test "the catch passes over a row with no place, and gives a tie to your own bes
   expect tab.is_visible(css(".is-ahead"))
   press_all(tab, ["The class", "At least 6"])
   expect the_catch(tab).starts_with("This is the page's blur, 100.0%")
+}
+
+test "answers at 15 come back with that size, and have a list of their own" {
+  set_time_limit(120s)
+  adas = hand_in(band_ages("1-48-15-age", [34, 45]), "Ada")
+  expect adas.ends_with(
+    "?handin=1-48-15-age.00000000000000eeeeeeeeeeeppppppppppppppp.416461.72de3244"
+  )
+  expect headline(open_tab(address_in(adas))) == "Everyone has company, 15 or more to a huddle"
+
+  bens = hand_in(band_ages("1-48-15-age", [30, 40, 50]), "Ben")
+  cys = hand_in(band_ages("1-48-15-age", [40]), "Cy")
+  rows: List<Text> = [
+    "1 Ada 30.6%",
+    "Ben 48 still need more company 21.9%",
+    "Cy The page's own blur 48.1%",
+  ]
+  tab = open_tab("/?lesson=1-48-15-age")
+  tab.click("The class")
+  _ = add_answers(tab, "{adas} {bens} {cys}")
+  expect class_rows(tab) == rows
+  expect the_catch(tab) == "This is Ada's blur, 30.6%, 5 of 48 can still be picked out"
+
+  tab.click("At least 20")
+  expect class_rows(tab).is_empty()
+  expect whose(tab) == "This is the page's blur." and meter(tab) == "48.1%"
+  expect add_answers(tab, adas)
+    == "Read 0 answers for this puzzle. No link was damaged. Ada's was for another puzzle."
+  tab.click("At least 15")
+  expect class_rows(tab) == rows
 }
 
 const largest = Setup { crowd_size: 96, visible: Fact.all.list() }

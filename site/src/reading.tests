@@ -14,6 +14,11 @@ pub fn huddle_labels(tab: BrowserTab) -> List<Text> {
   List.filled_by(count_huddles(tab), i => tab.name_of(css(".huddle:nth-of-type({i + 1})")))
 }
 
+// A huddle's label begins with its size, or with the name of someone who's alone.
+pub fn drawn_sizes(tab: BrowserTab) -> List<Int> {
+  huddle_labels(tab).map(label => label.cut(' ').0.to_int() else 1)
+}
+
 // The page tests' answers are worked out by hand from these twelve people.
 //
 //   Yara    Station  Fish    Knitting  52  teal
@@ -56,8 +61,10 @@ pub fn hand_in(tab: BrowserTab, name: Str) -> Text {
 }
 
 // A student makes one band of all the twelve's ages, and then starts bands at these.
-pub fn band_the_twelve(ages: [Int]) -> BrowserTab {
-  tab = open_tab("/?lesson=1-12-3-age")
+pub fn band_the_twelve(ages: [Int]) -> BrowserTab { band_ages("1-12-3-age", ages) }
+
+pub fn band_ages(lesson: Str, ages: [Int]) -> BrowserTab {
+  tab = open_tab("/?lesson={lesson}")
   tab.click("Your turn")
   for _ in 0..4 { tab.click("Widen all bands") }
   for age in ages { tab.click("Start a band at {age}") }

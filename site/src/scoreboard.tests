@@ -1,6 +1,7 @@
 import json
-import test_tabs { BrowserTab, css, open_tab }
-import ./reading { headline, huddle_labels, meter, open_twelve, press_all }
+import test_tabs { BrowserTab, css, open_tab, wait }
+import ./examples { bands_from }
+import ./reading { band_ages, drawn_sizes, headline, huddle_labels, meter, open_twelve, press_all }
 
 with test_tabs
 
@@ -192,4 +193,30 @@ test "the tiles stay put under a finger as the scoreboard's message changes" {
     tab.click(target)
     expect tab.bounding_box(css(".scoreboard")).height == height
   }
+}
+
+test "a best at 15 doesn't count at 20, and outlasts a reload" {
+  set_time_limit(120s)
+  ahead = "Your best beats the page, 30.6% to 48.1%!"
+  tab = band_ages("1-48-15-age", [34, 45])
+  expect drawn_sizes(tab).sorted() == [15, 15, 18] and scoreboard(tab) == ahead
+
+  tab.click("At least 20")
+  expect headline(tab) == "48 of 48 still need more company"
+  expect scoreboard(tab).contains("Can you lose less?")
+
+  tab.click("At least 15")
+  wait(200ms)
+  tab.reload()
+  press_all(tab, ["Your turn", "Start over"])
+  expect scoreboard(tab) == ahead
+}
+
+test "a saved best for a size that its crowd is too small for is passed over, and the rest open" {
+  tab = open_tab("/?lesson=1-12-3-age")
+  bands = json.encode(bands_from([40, 52]))
+  tab.store(:tab, "best-blurs", "\{\"1-12-20-age\":{bands},\"1-12-3-age\":{bands}}")
+  tab.reload()
+  tab.click("Your turn")
+  expect scoreboard(tab) == victory
 }
