@@ -23,6 +23,7 @@ claim every chosen: Setup { chosen.goal <= chosen.crowd_size <= largest_crowd }
 
 // Returns none if the crowd is too small for that size.
 pub fn Setup.with_goal(self, goal: OfferedGoal) -> Setup? {
+  claim never panics
   claim (result is none) == (goal > @crowd_size)
   claim if result is some(changed) { changed == Setup { ..self, goal } }
 
@@ -32,6 +33,7 @@ pub fn Setup.with_goal(self, goal: OfferedGoal) -> Setup? {
 
 // The size stays if the new crowd can fill it, and otherwise falls to the largest that it can.
 pub fn Setup.with_crowd_size(self, crowd_size: CrowdSize) -> Setup {
+  claim never panics
   claim result.crowd_size == crowd_size
   claim result.crowd_number == @crowd_number and result.visible == @visible
   claim if @goal <= crowd_size {
@@ -53,6 +55,8 @@ pub fn Setup.code(self) -> Text {
 }
 
 pub fn Setup.read(code: Str) -> Setup? {
+  claim never panics
+
   parts = code.split('-').list()
   [number, size, goal, ..] = parts else return none
   Setup {
