@@ -13,7 +13,7 @@ Press a face to follow someone. The records under the lesson show the crowd as a
 It's written in Stet, whose pages are experimental, and has only been tried in Chromium. These need Node 22.15 or later:
 
     stet run --watch    # serves the page, and prints its address
-    stet test           # runs the tests in about five minutes, and a few need Chromium
+    stet test           # runs the tests in about ten minutes, and a few need Chromium
     stet prove          # proves the claims
     stet release        # writes the site to site/dist
 
@@ -70,6 +70,7 @@ The files are in site/src.
 - **The headline declares success only when every huddle has the chosen size,** and in Blur, Your turn and The class it always does then (scene.stet). After a success, nobody's visible facts fit them alone (puzzle.stet).
 - **Success always comes with the words "It doesn't guarantee anonymity."** No headline says "anonymous", "anonymity", "safe", "private" or "protect", and the line under it names anonymity only in that caveat. A leak that misses is put down to luck, and never called a success (verdict.stet).
 - **The headline's counts are exact:** how many are alone, how many need more company, the size that a success names, and how many a leak gives away (verdict.stet). The catch sounds its alarm just when the leak gives someone away (scene.stet).
+- **A lesson's size is one of the ten, and never larger than its crowd,** whatever a link or a save holds. Choosing a size is refused just when the crowd is smaller. Resizing the crowd keeps the size if it fits, and otherwise gives the largest that does. A lesson's code reads back the same at every size (setup.stet). Which buttons are disabled, and that a link with a bad size opens the usual crowd, are only tested.
 - **The page's plan always finishes, with every huddle at the chosen size,** for any crowd of up to 96 that has that many people. It starts from the exact facts, only ever blurs, and stops at its first success (planner.stet).
 - **A larger size's plan has every step of a smaller one's, with the same blur.** So going to the same step of it, a later one or its end never splits a huddle or lowers the meter (planner.stet). That choosing a size lands on such a step is only tested.
 - **The meter's figure is the share of differences that blurring has hidden,** rounded up to a tenth of a percent. Two people who differ in one visible fact make one difference. It's 0 for exact facts, is above 0 once any difference is hidden, and never falls as facts are blurred (detail.stet, against a separate count in pairs.stet).
@@ -85,7 +86,7 @@ The files are in site/src.
 
 - They cover plain functions, and not the page's state or views. That each chapter is given the chosen puzzle and the right blur, that each attempt is noted against the end of the page's plan, that the class's list is given that plan, and that the results are drawn, is only tested.
 - The plan, the huddles and the headline are proved to finish without a panic, apart from the meter's arithmetic, which is checked at run time. The other claims are about calls that return.
-- That a puzzle has at most 96 people, and no fewer than the chosen size, is checked at run time as it's made. Every size that the page offers is proved to pass.
+- That a puzzle has at most 96 people, and no fewer than the chosen size, is checked at run time as it's made. Every crowd and size that a lesson can hold together are proved to pass.
 
 ## What's only tested
 
@@ -100,7 +101,7 @@ The files are in site/src.
 - That two people's tags and records match just where their blurred facts do (records.tests).
 - That people stand on their own rug, and that rugs don't overlap. The labels, the records, the leaks' pins and the raised collar are read back for twelve people, against answers that were worked out by hand.
 - Saving a student's work and the class's lists, and carrying on when a save is damaged or the storage is full.
-- The controls, Undo, the playback, the link and the fit on a phone, which includes the longest card at four sizes of screen, and a full list with the longest name. Nothing checks what the page says when a browser won't copy a link.
+- The controls, Undo, the playback, the link, the place that a reload scrolls to, and the fit on a phone, which includes the longest card at four sizes of screen, the ten sizes at three, and a full list with the longest name. Nothing checks what the page says when a browser won't copy a link.
 
 Nothing checks the animations.
 
