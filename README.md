@@ -63,29 +63,31 @@ It's the page's address, and then `?handin=PUZZLE.BLUR.NAME.CHECK`:
 
 ## The rules, and what's proved
 
-The files are in site/src.
+These rules are proved, except where one says that a part is only tested. The proofs cover how the answers are worked out, and not how the page shows them. The files are in site/src.
 
 - **People share a huddle exactly when all their visible facts match,** as those are blurred. Everyone is in just one huddle, nobody is counted twice, and switching a fact on never joins two huddles (huddles.stet).
 - **Blurring a fact never splits a huddle,** or leaves anyone with less company (huddles.stet). An age band never has a gap, and combining or cutting changes no other group (blur.stet). The scissors, a cut, going back to another blur, and choosing a smaller size can split a huddle, since they take blur away.
 - **The headline declares success only when every huddle has the chosen size,** and in Blur, Your turn and The class it always does then (scene.stet). After a success, nobody's visible facts fit them alone (puzzle.stet).
 - **Success always comes with the words "It doesn't guarantee anonymity."** No headline says "anonymous", "anonymity", "safe", "private" or "protect", and the line under it names anonymity only in that caveat. A leak that misses is put down to luck, and never called a success (verdict.stet).
-- **The headline's counts are exact:** how many are alone, how many need more company, the size that a success names, and how many a leak gives away (verdict.stet). The catch sounds its alarm just when the leak gives someone away (scene.stet).
-- **A lesson's size is one of the ten, and never larger than its crowd,** whatever a link or a save holds. Choosing a size is refused just when the crowd is smaller. Resizing the crowd keeps the size if it fits, and otherwise gives the largest that does. A lesson's code reads back the same at every size (setup.stet). Which buttons are disabled, and that a link with a bad size opens the usual crowd, are only tested.
+- **The headline's numbers are exact:** how many are alone, how many need more company, how many a leak gives away, and the size in a success (verdict.stet). The catch sounds its alarm just when the leak gives someone away (scene.stet).
+- **A lesson's size is one of the ten, and never larger than its crowd,** whatever a link or a save holds. A size is refused just when the crowd is smaller than it. Resizing the crowd keeps the size if it fits, and otherwise gives the largest that does (setup.stet). Which buttons are disabled, and that a link with a bad size opens the usual crowd, are only tested.
+- **A lesson's link that's copied exactly gives the same crowd, facts and size** (setup.stet). One that's cut short, or has a full stop joined to its end, can open another puzzle without warning.
 - **The page's plan always finishes, with every huddle at the chosen size,** for any crowd of up to 96 that has that many people. It starts from the exact facts, only ever blurs, and stops at its first success (planner.stet).
-- **A larger size's plan has every step of a smaller one's, with the same blur.** So going to the same step of it, a later one or its end never splits a huddle or lowers the meter (planner.stet). That choosing a size lands on such a step is only tested.
+- **Choosing a larger size in Blur never splits a huddle or lowers the meter.** It's proved that the larger size's plan begins with all the smaller one's steps, and that no step splits a huddle or lowers the meter (planner.stet). That choosing it never sends you back to an earlier step is only tested.
 - **The meter's figure is the share of differences that blurring has hidden,** rounded up to a tenth of a percent. Two people who differ in one visible fact make one difference. It's 0 for exact facts, is above 0 once any difference is hidden, and never falls as facts are blurred (detail.stet, against a separate count in pairs.stet).
-- **A student's best is never the page's own blur,** even if a save holds that. It's the lowest of the other successes that were noted for the same people, facts and size. A tie keeps the earlier one, and neither the page's blur nor another puzzle disturbs it (scores.stet).
-- **An answer's code reads back as the same name, puzzle and blur,** whatever follows it, and one that's cut short is damaged. Facts that are switched off leave no trace in it (answer.stet). Finding the codes in a chat, and noticing one that's altered, are only tested.
+- **A student's best is never the page's own blur,** even if a save holds that. Of their other successes with the same people, facts and size, it's the one that lost least, or the earlier in a tie. Work on another puzzle never changes it (scores.stet). That every attempt in Your turn is scored, and that a reload keeps the best, are only tested.
+- **An answer's link gives back the same name, puzzle and blur,** whatever follows it. One that's cut short is never read as an answer. Facts that are switched off leave no trace in it (answer.stet). Finding the links in a chat, counting the damaged ones, and noticing one that's altered are only tested.
 - **An answer has the same huddles, headline and meter in The class as in Your turn** (scene.stet). That the huddles are drawn in the same order is only tested.
 - **Whatever a link or a save holds, an answer has a place just when every huddle has the chosen size and it isn't the page's own blur.** Its place is one more than the number of placed answers that lost less, and it's never listed under one that lost more or has no place (roster.stet). The alphabetical order is only tested.
-- **A list has at most 60 rows, one to a name, all for its own puzzle.** A new answer takes its name's row by the rule above, and adding or removing one changes nobody else's answer (roster.stet). Which spellings count as one name is only tested.
-- **The catch's blur has every huddle at the chosen size,** as its words say. Neither the page's blur, the student's best nor any placed answer lost less. A tie goes to the page and then to the student, and a classmate's blur comes with their name (exhibit.stet, scene.stet). That a tie between classmates goes to the top row is only tested.
+- **A list has at most 60 rows, one to a name, all for its own puzzle.** A new answer takes its name's row, unless the old one has a place and the new one has none or loses no less. Adding or removing an answer changes no other name's answer (roster.stet). Which spellings count as one name is only tested, and REVIEWS.md has some that go wrong.
+- **The catch shows the blur that lost least, of the page's, the student's best and the placed answers.** It's proved that every huddle in it has the chosen size, and that one blur replaces another just when it lost less (exhibit.stet, scene.stet). That all three are compared, who wins a tie, and the words that say whose blur it is, are only tested.
 - **A leak gives away just those whom its story says:** whoever has their huddle's only sweater of a color, or everyone in a huddle that agrees on the secret (leaks.stet).
 
 ## Where the proofs stop
 
-- They cover plain functions, and not the page's state or views. That each chapter is given the chosen puzzle and the right blur, that each attempt is noted against the end of the page's plan, that the class's list is given that plan, and that the results are drawn, is only tested.
-- The plan, the huddles and the headline are proved to finish without a panic, apart from the meter's arithmetic, which is checked at run time. The other claims are about calls that return.
+- They don't cover the page's state or what it draws. So it's only tested that each chapter uses the chosen puzzle and the right blur, and that the scoreboard and the class's list compare answers with the end of the page's plan for that puzzle.
+- They cover the part of a link after `?lesson=` or `?handin=`. Putting that in the address, and getting it back out, are only tested.
+- The plan, the huddles and the headline are proved to finish without a panic, apart from the meter's arithmetic, which is checked at run time. Most of the other proofs say that a result is right if there is one, and don't rule out a panic.
 - That a puzzle has at most 96 people, and no fewer than the chosen size, is checked at run time as it's made. Every crowd and size that a lesson can hold together are proved to pass.
 
 ## What's only tested
