@@ -90,3 +90,6 @@ pub fn add_answers(tab: BrowserTab, text: Str) -> Text {
 pub fn address_in(link: Str) -> Text { "/?{link.cut('?').1 else ""}" }
 
 pub fn whose(tab: BrowserTab) -> Text { tab.texts(css(".whose")).join("") }
+
+// The toasts that are showing, from the oldest.
+pub fn notices(tab: BrowserTab) -> List<Text> { tab.texts(css(".toast span")) }

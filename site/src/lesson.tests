@@ -1,0 +1,36 @@
+import test_tabs { open_tab, wait }
+import ./reading { count_huddles, headline, notices }
+
+with test_tabs
+
+const damaged = "That lesson's link is damaged, so this is the usual crowd. Ask for it again."
+
+test "a lesson's link opens its puzzle with a sentence's marks after it" {
+  ending =
+    each("pet-age.", "pet-age)", "pet-age),", "pet-age.Thanks", "pet-age%", "pet-age…", "age-pet")
+  tab = open_tab("/?lesson=1-48-15-{ending}")
+  wait(200ms)
+  expect tab.is_checked("Pet") and tab.is_checked("Age") and notices(tab) == []
+  expect headline(tab) == "34 of 48 are alone" and count_huddles(tab) == 41
+  expect tab.address() == "/?lesson=1-48-15-pet-age"
+}
+
+test "a mark may come straight after the size" {
+  tab = open_tab("/?lesson=1-48-15.")
+  wait(200ms)
+  expect tab.address() == "/?lesson=1-48-15" and notices(tab) == []
+}
+
+test "a damaged lesson's link opens the usual crowd, and says so once" {
+  tab = open_tab(
+    "/?lesson={each("1-48-15-pet-ag", "1-48-15-pet-", "1-12-15-age", "1-48-9-age", "")}"
+  )
+  expect headline(tab) == "48 people, one cozy crowd" and notices(tab) == [damaged]
+  expect tab.address() == "/?lesson=1-48-3"
+  tab.reload()
+  expect headline(tab) == "48 people, one cozy crowd" and notices(tab) == []
+}
+
+test "the bare address and a good link give no notice" {
+  expect notices(open_tab(each("/", "/?lesson=1-48-15-pet"))) == []
+}
