@@ -47,6 +47,9 @@ pub fn Setup.with_crowd_size(self, crowd_size: CrowdSize) -> Setup {
   Setup { ..self, crowd_size, goal }
 }
 
+// A code ends at the first character that isn't one of these.
+const code_characters = ascii_set_where(c => c is 'a'..='z' | 'A'..='Z' | '0'..='9' | '-')
+
 // Gives a text such as "7-48-3-pet-age".
 pub fn Setup.code(self) -> Text {
   claim not result.has('.')
@@ -54,10 +57,23 @@ pub fn Setup.code(self) -> Text {
   "{@crowd_number}-{@crowd_size}-{@goal}" + @visible.map(fact => "-{fact.name}").join("")
 }
 
-pub fn Setup.read(code: Str) -> Setup? {
+pub fn Setup.read(text: Str) -> Setup? {
   claim never panics
 
-  parts = code.split('-').list()
+  // This is the harm: opening a puzzle that isn't the one that the link spells out.
+  spec written = text.bytes[..text.bytes.skip(0, code_characters)].parts('-')
+  claim if result is some(found) {
+    written.size >= 3
+      and written[0].to_int() == found.crowd_number
+      and written[1].to_int() == found.crowd_size
+      and written[2].to_int() == found.goal
+      and (every fact in found.visible { written.has(fact.name.bytes) })
+      and every part in written[3..] {
+        any fact in found.visible { fact.name.bytes == part }
+      }
+  }
+
+  parts = text.split('-').list()
   [number, size, goal, ..] = parts else return none
   Setup {
     crowd_number: try CrowdNumber.of(try number.to_int()),
@@ -84,6 +100,15 @@ pub proof fn a_setup_reads_back(chosen: Setup) {
   prove every fact: Fact {
     chosen.code().bytes.parts('-').has(fact.name.bytes) == chosen.visible.has(fact)
   }
+}
+
+// A lesson's link opens the same puzzle whatever follows it, unless that carries the code on.
+pub proof fn a_setup_reads_back_before(chosen: Setup, after: Str, text: Str) {
+  require chosen.is_in_order() and text.bytes == chosen.code().bytes + after.bytes
+  require after.is_empty() or after[0] is not 'a'..='z' | 'A'..='Z' | '0'..='9' | '-'
+  claim Setup.read(text) == chosen
+
+  a_setup_reads_back(chosen)
 }
 
 proof fn each_fact_adds_a_part(start: [u8], facts: [Fact]) {
