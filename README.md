@@ -19,6 +19,9 @@ It's written in Stet, whose pages are experimental, and has only been tried in C
 
 ## How it behaves
 
+- **A lesson's code ends at the first character that isn't an English letter, a digit or a hyphen,** whatever follows. It's the crowd's number, its people, the size and then any facts, as in `?lesson=1-48-15-pet-age`. Facts may be repeated, or come in any order.
+  - It's damaged if a number is missing or isn't one that the page offers, or if a later part isn't a fact's name. It then opens the usual crowd, with a notice that stays until it's dismissed. A reload doesn't repeat that.
+  - A cut that leaves a good code, such as `1-48-15-pet`, can't be noticed.
 - **The size is never larger than the crowd,** since no blur could reach it. The sizes came without a rule for crowds of 12 to 19, so the owner may want to look at this one.
   - A size that's too large still shows, but can't be pressed, and a line under the sizes says why. A size that equals the crowd can be chosen.
   - Shrinking the crowd below the size lowers the size to the largest that fits, and a notice says so. Growing the crowd again doesn't raise it.
@@ -71,7 +74,7 @@ These rules are proved, except where one says that a part is only tested. The pr
 - **Success always comes with the words "It doesn't guarantee anonymity."** No headline says "anonymous", "anonymity", "safe", "private" or "protect", and the line under it names anonymity only in that caveat. A leak that misses is put down to luck, and never called a success (verdict.stet).
 - **The headline's numbers are exact:** how many are alone, how many need more company, how many a leak gives away, and the size in a success (verdict.stet). The catch sounds its alarm just when the leak gives someone away (scene.stet).
 - **A lesson's size is one of the ten, and never larger than its crowd,** whatever a link or a save holds. A size is refused just when the crowd is smaller than it. Resizing the crowd keeps the size if it fits, and otherwise gives the largest that does (setup.stet). Which buttons are disabled, and that a link with a bad size opens the usual crowd, are only tested.
-- **A lesson's link that's copied exactly gives the same crowd, facts and size** (setup.stet). One that's cut short, or has a full stop joined to its end, can open another puzzle without warning.
+- **A lesson's link gives the same crowd, facts and size whatever follows it,** unless that begins with an English letter, a digit or a hyphen. A code is only ever read as its own three numbers and exactly its facts, and never if it has any other part (setup.stet). That facts may be repeated or reordered, and that a damaged link says so, are only tested.
 - **The page's plan always finishes, with every huddle at the chosen size,** for any crowd of up to 96 that has that many people. It starts from the exact facts, only ever blurs, and stops at its first success (planner.stet).
 - **Choosing a larger size in Blur never splits a huddle or lowers the meter.** It's proved that the larger size's plan begins with all the smaller one's steps, and that no step splits a huddle or lowers the meter (planner.stet). That choosing it never sends you back to an earlier step is only tested.
 - **The meter's figure is the share of differences that blurring has hidden,** rounded up to a tenth of a percent. Two people who differ in one visible fact make one difference. It's 0 for exact facts, is above 0 once any difference is hidden, and never falls as facts are blurred (detail.stet, against a separate count in pairs.stet).

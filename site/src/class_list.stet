@@ -1,6 +1,5 @@
 // The answers that have been handed in for the chosen puzzle.
 import json { Json }
-import router
 import storage
 import widgets/toasts
 import ./answer { Answer }
@@ -39,7 +38,7 @@ pub live shown: Answer? = if @unlisted is some((handed, _)) {
 pub live blurred = @shown?.blur else playback.plan.answer()
 
 task open_link {
-  if router.query(answer.parameter) is none { return }
+  if not lesson.came_with_answer { return }
 
   // From here on, a reload mustn't bring back an answer that was removed.
   lesson.write_address()

@@ -1,6 +1,7 @@
 // What the teacher has set up: the crowd, the facts that are switched on, and the huddle size.
 import browser
 import router
+import widgets/toasts
 import ./answer { Answer }
 import ./crowd { CrowdSize, last_crowd_number }
 import ./facts { Fact }
@@ -10,7 +11,12 @@ import ./setup { OfferedGoal, Setup }
 // The answer whose link opened the page, if one did and it isn't damaged.
 pub var opened = Answer.read(router.query(answer.parameter) else "")
 
-pub var chosen = @opened?.setup else Setup.read(router.query("lesson") else "") else Setup {}
+// These are noted at the start, since the address is soon rewritten.
+pub var came_with_answer = router.query(answer.parameter) is not none
+var came_with_lesson = router.query("lesson") is not none
+var linked = @opened?.setup else Setup.read(router.query("lesson") else "")
+
+pub var chosen = @linked else Setup {}
 
 pub live crowd_number = @chosen.crowd_number
 pub live crowd_size = @chosen.crowd_size
@@ -19,6 +25,18 @@ pub live goal = @chosen.goal
 pub live code = @chosen.code()
 pub live people = crowd.invent(@crowd_number, @crowd_size)
 pub live puzzle = Puzzle { people: @people, visible: @visible, goal: @goal }
+
+task report_damaged_link {
+  if not @came_with_lesson or @linked is not none { return }
+
+  // From here on, a reload mustn't repeat the notice.
+  write_address()
+  toasts.show(
+    "That lesson's link is damaged, so this is the usual crowd. Ask for it again.",
+    kind: :error,
+    duration: 0s,
+  )
+}
 
 task keep_in_address {
   restart on @chosen

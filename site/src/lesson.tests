@@ -1,5 +1,6 @@
 import test_tabs { open_tab, wait }
-import ./reading { count_huddles, headline, notices }
+import ./examples { banded_answer }
+import ./reading { class_rows, count_huddles, headline, notices }
 
 with test_tabs
 
@@ -33,4 +34,13 @@ test "a damaged lesson's link opens the usual crowd, and says so once" {
 
 test "the bare address and a good link give no notice" {
   expect notices(open_tab(each("/", "/?lesson=1-48-15-pet"))) == []
+}
+
+test "an address with both kinds of link speaks of the usual crowd only if it opens that" {
+  handed = banded_answer("Ada", [45]).code()
+  tab = open_tab("/?lesson=1-48-9&handin={handed}")
+  expect notices(tab) == [] and class_rows(tab) == ["1 Ada 45.5%"]
+
+  tab.visit("/?lesson=1-48-9&handin={handed[..20]}")
+  expect notices(tab).size == 2 and notices(tab).has(damaged)
 }

@@ -53,10 +53,12 @@ const code_characters = ascii_set_where(c => c is 'a'..='z' | 'A'..='Z' | '0'..=
 // Gives a text such as "7-48-3-pet-age".
 pub fn Setup.code(self) -> Text {
   claim not result.has('.')
+  claim every byte in result.bytes { code_characters.has(byte) }
 
   "{@crowd_number}-{@crowd_size}-{@goal}" + @visible.map(fact => "-{fact.name}").join("")
 }
 
+// Reads the code that the text starts with, and returns none if that's damaged.
 pub fn Setup.read(text: Str) -> Setup? {
   claim never panics
 
@@ -73,8 +75,9 @@ pub fn Setup.read(text: Str) -> Setup? {
       }
   }
 
-  parts = text.split('-').list()
+  parts = text[..text.bytes.skip(0, code_characters)].split('-').list()
   [number, size, goal, ..] = parts else return none
+  if parts[3..].any(part => Fact.from_name(part) is none) { return none }
   Setup {
     crowd_number: try CrowdNumber.of(try number.to_int()),
     crowd_size: try CrowdSize.of(try size.to_int()),
@@ -91,6 +94,8 @@ pub spec fn Setup.is_in_order(self) -> Bool {
 pub proof fn a_setup_reads_back(chosen: Setup) {
   require chosen.is_in_order()
   claim Setup.read(chosen.code()) == chosen
+
+  prove chosen.code().bytes.skip(0, code_characters) == chosen.code().size
 
   numbers = "{chosen.crowd_number}-{chosen.crowd_size}-{chosen.goal}"
   prove numbers.bytes.parts('-')
@@ -109,6 +114,7 @@ pub proof fn a_setup_reads_back_before(chosen: Setup, after: Str, text: Str) {
   claim Setup.read(text) == chosen
 
   a_setup_reads_back(chosen)
+  prove text.bytes.skip(0, code_characters) == chosen.code().size
 }
 
 proof fn each_fact_adds_a_part(start: [u8], facts: [Fact]) {

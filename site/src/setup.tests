@@ -8,8 +8,20 @@ test "a damaged code is refused" {
     is none
 }
 
-test "a fact that's repeated or unknown is ignored" {
-  expect Setup.read("1-48-3-age-pet-age-shoes") == Setup { visible: [:pet, :age] }
+test "facts may be repeated or come in any order, and any mark may follow them" (
+  given: Setup,
+  after: Text,
+) {
+  setup = Setup { ..given, visible: Fact.all.filter(fact => given.visible.has(fact)) }
+  for mark in " !\"#$%&'()*+,./:;<=>?@[\\]^_`\{|}~é–。".chars {
+    expect Setup.read("{given.code()}{mark}{after}") == setup
+  }
+}
+
+test "a part that isn't a fact's name makes a code damaged" {
+  expect Setup.read("1-48-3-age-pet-age") == Setup { visible: [:pet, :age] }
+  expect Setup.read("1-48-3-age-{each("pet-age-shoes", "", "-pet", "Pet", "pet2", "3", "ag.e")}")
+    is none
 }
 
 test "a code is read just if its size is offered, and its crowd can fill that" {
