@@ -7,7 +7,7 @@ import ./planner
 import ./puzzle { Puzzle }
 import ./reading {
   add_answers, address_in, band_ages, band_the_twelve, class_rows, hand_in, headline, huddle_labels,
-  meter, press_all, whose,
+  meter, press_all, report_text, whose,
 }
 import ./scene { Chapter }
 import ./setup { Setup }
@@ -93,6 +93,19 @@ test "a damaged link, or one for another puzzle, is reported and isn't added" {
   expect class_rows(tab).is_empty() and tab.is_visible("No answers to this puzzle yet.")
   expect meter(tab) == "47.0%" and not tab.screen().contains("for another puzzle")
   expect headline(tab) == "Everyone has company, 4 or more to a huddle"
+}
+
+test "a double click on Add answers keeps the report, and so does a press with a blank box" {
+  tab = open_class()
+  (dees, fays) = (link("Dee", [41]), link_for(banded_answer("Fay", [45], goal: 4)))
+  good = "{link("Ada", [32, 47, 52])} {link("Ben", [33, 51])} {link("Cy", [45])}"
+  tab.paste("Links that were handed in", "{good} {dees[..dees.size - 1]} {fays}")
+  tab.double_click("Add answers")
+  said = "Read 3 answers for this puzzle. 1 link was damaged. Fay's was for another puzzle."
+  expect class_rows(tab) == ["1 Ada 18.2%", "2 Ben 27.3%", "3 Cy 45.5%"]
+  expect report_text(tab) == said
+  expect add_answers(tab, " \n") == said
+  expect add_answers(tab, "hello") == "Read 0 answers for this puzzle. No link was damaged."
 }
 
 test "each puzzle's list lasts as long as the tab, and other tabs don't see it" {

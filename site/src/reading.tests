@@ -83,8 +83,10 @@ pub fn class_rows(tab: BrowserTab) -> List<Text> {
 pub fn add_answers(tab: BrowserTab, text: Str) -> Text {
   tab.paste("Links that were handed in", text)
   tab.click("Add answers")
-  tab.texts(css(".report")).join("")
+  report_text(tab)
 }
+
+pub fn report_text(tab: BrowserTab) -> Text { tab.texts(css(".report")).join("") }
 
 // What follows the site in a link, which is how a tab is told where to go.
 pub fn address_in(link: Str) -> Text { "/?{link.cut('?').1 else ""}" }
