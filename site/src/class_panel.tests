@@ -108,6 +108,44 @@ test "a double click on Add answers keeps the report, and so does a press with a
   expect add_answers(tab, "hello") == "Read 0 answers for this puzzle. No link was damaged."
 }
 
+table Blank  | typed: Str {
+  space      | " "
+  tab        | "\t"
+  line_break | "\n"
+  no_break   | "\u{a0}"
+  wide       | "\u{3000}"
+}
+
+type Pasted = good | damaged | other_puzzle | chatter
+
+fn Pasted.text(self, name: Str) -> Text {
+  match self {
+    :good => link(name, [45])
+    :damaged => link(name, [45])[..40]
+    :other_puzzle => link_for(banded_answer(name, [45], goal: 4))
+    :chatter => "hello"
+  }
+}
+
+test "whatever The class shows, a press with only blank space in the box changes none of it" (
+  earlier: List<Pasted>,
+  blanks: List<Blank>,
+) {
+  set_time_limit(120s)
+
+  // Ada's second answer shows without a row, until the list is next used.
+  tab = open_tab(link("Ada", [32, 47, 52]))
+  tab.visit(link("Ada", [28]))
+  if not earlier.is_empty() {
+    _ = add_answers(tab, List.filled_by(earlier.size, i => earlier[i].text("No. {i}")).join(" "))
+  }
+
+  tab.paste("Links that were handed in", blanks.map(blank => blank.typed).join(""))
+  (shown, saved) = (tab.screen(), tab.stored(:tab, "answers"))
+  tab.click("Add answers")
+  expect tab.screen() == shown and tab.stored(:tab, "answers") == saved
+}
+
 test "each puzzle's list lasts as long as the tab, and other tabs don't see it" {
   tab = after_second_tries()
   tab.click("At least 4")
