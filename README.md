@@ -54,7 +54,7 @@ It's the page's address, and then `?handin=PUZZLE.BLUR.NAME.CHECK`:
 
 ### The class
 
-- **"Add answers" takes every link in the text, in order,** whichever site it names, and empties the box. It says how many it read for this puzzle, how many were damaged, and whose were for another puzzle. Those last two kinds aren't added.
+- **"Add answers" takes every link in the text, in order,** whichever site it names, and empties the box. It says how many it read for this puzzle, how many were damaged, and whose were for another puzzle. Those last two kinds aren't added. With nothing but blank space in the box it does nothing, and the last report stays.
 - **A link that's cut short is damaged,** and is never read as another answer. If the cut took `?handin` too, nothing marks it as an answer's link, and it isn't counted.
 - **Opening an answer's link opens its puzzle at The class,** with that answer added and showing. If the list is full, or that name keeps an earlier answer, it still shows, and the page says that it isn't listed. The address then becomes the puzzle's, so a reload adds nothing. A damaged link says so, and opens the usual crowd.
 - **A success earns a place, unless it's the page's own blur.** The least lost comes first, and equal figures share a place (1, 2, 2, 4), in alphabetical order. The rest follow in alphabetical order, and say why they have no place. That order ignores capitals and accents, and puts "Al 2" before "Al 10".

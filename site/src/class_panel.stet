@@ -1,6 +1,7 @@
 // The controls for the fourth chapter, in which the teacher compares the class's answers.
 import fields
 import icons { Icon }
+import unicode
 import extra/data_table
 import ./answer { Answer }
 import ./blur_panel { Groups }
@@ -50,6 +51,8 @@ view Inbox() {
   var latest: (Text, Report)? = none
 
   fn add_answers() {
+    // A double click's second press finds the box empty, and mustn't replace the first's report.
+    if unicode.trim(@pasted).is_empty() { return }
     @latest = (lesson.code, class_list.add_from(@pasted))
     @pasted = ""
   }
