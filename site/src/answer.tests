@@ -1,8 +1,6 @@
-import ./examples { Change, banded_answer, blur_from }
+import ./examples { Change, banded_answer, blur_from, signed }
 
 const adas_bands = "000000000000cccccccccccccccrrrrrwwwwwwww"
-
-fn signed(body: Str) -> Text { "{body}.{Int(crc.crc32(0, body)).hex(8)}" }
 
 fn answer_from(typed: Str, given: Setup, changes: [Change]) -> Answer {
   chosen = Setup { ..given, visible: Fact.all.filter(fact => given.visible.has(fact)) }

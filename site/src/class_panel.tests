@@ -1,7 +1,7 @@
 import json
 import test_tabs { BrowserTab, css, open_tab, wait }
 import ./crowd
-import ./examples { banded_answer, blur_from, link_for }
+import ./examples { banded_answer, blur_from, forged_code, link_for }
 import ./facts { Fact }
 import ./planner
 import ./puzzle { Puzzle }
@@ -165,6 +165,35 @@ test "a name is shown as plain text, and stays out of the headline" {
   _ = add_answers(tab, hand_in(band_the_twelve([45]), "<b>100% safe</b>"))
   expect class_rows(tab) == ["1 <b>100% safe</b> 45.5%"] and tab.count(css("b")) == 0
   expect not tab.has_text(css(".verdict"), "safe")
+}
+
+// The first name has U+202E in it, the second is U+200B, and the third is Ben.
+const three_codes: List<Text> = [
+  "1-12-3-age.0000000000000000000000000ppppppppppppppp.e280ae416461.d1cf9ed9",
+  "1-12-3-age.0000000000000000000000000ppppppppppppppp.e2808b.1994ea23",
+  "1-12-3-age.0000000000000ddddddddddddddddddvvvvvvvvv.42656e.9df3b154",
+]
+
+fn accented_code() -> Text { forged_code("Z" + "\u{301}\u{316}".repeat(50_000)) }
+
+test "a link with a name that's refused is damaged" {
+  set_time_limit(120s)
+  tab = open_class()
+  expect add_answers(tab, three_codes.map(code => "?handin={code}").join("\n"))
+    == "Read 1 answer for this puzzle. 2 links were damaged."
+  expect add_answers(tab, "?handin={accented_code()}")
+    == "Read 0 answers for this puzzle. 1 link was damaged."
+  expect class_rows(tab) == ["1 Ben 27.3%"]
+}
+
+test "a saved answer with a name that's refused is dropped, and the rest of its list stays" {
+  set_time_limit(120s)
+  tab = open_class()
+  codes = three_codes + [accented_code()]
+  tab.store(:tab, "answers", "\{\"lists\":\{\"1-12-3-age\":{json.encode(codes)}}}")
+  tab.reload()
+  tab.click("The class")
+  expect class_rows(tab) == ["1 Ben 27.3%"]
 }
 
 test "a save earns no place for a failure, a damaged code or another puzzle's answer" {

@@ -1,4 +1,6 @@
 // A crowd that's small enough to work out by hand, and a way to generate blurs.
+import codec
+import crc
 import ./answer { Answer }
 import ./blur { Blur }
 import ./crowd { AgeValue, CategoryValue, Person }
@@ -46,3 +48,10 @@ pub fn banded_answer(name: Str, ages: [Int], goal: OfferedGoal = 3) -> Answer {
 }
 
 pub fn link_for(handed: Answer) -> Text { "/?handin={handed.code()}" }
+
+pub fn signed(body: Str) -> Text { "{body}.{Int(crc.crc32(0, body)).hex(8)}" }
+
+// The code of an answer that starts a band at 45, under a name that the page may refuse.
+pub fn forged_code(name: Str) -> Text {
+  signed("1-12-3-age.0000000000000000000000000ppppppppppppppp.{codec.hex(name)}")
+}
