@@ -9,14 +9,36 @@ import ./setup { Setup }
 
 pub const longest_name = 20
 
+// This is for each character. A browser can take minutes to lay out one that has many thousands.
+const most_code_points = 16
+
 // The link's query parameter. It's an odd word, so that other sites' links aren't taken for ours.
 pub const parameter = "handin"
 
 // These stand for the values of a fact, of which age has the most.
 const symbols = "0123456789abcdefghijklmnopqrstuvwxyzABCD"
 
-pub type Name = Text
-  where 1 <= unicode.grapheme_count(it) <= longest_name and unicode.trim(it) == it
+pub type Name = Text where flaw_in(it) is none and unicode.trim(it) == it
+
+// Why a text is refused as a name.
+pub table Flaw | reason: Str {
+  blank        | "That has nothing to read."
+  turning      | "That has a hidden mark that changes the direction of text."
+  overbuilt    | "One character has too many accents or other parts."
+  too_long     | "That's too long."
+}
+
+pub fn flaw_in(name: Str) -> Flaw? {
+  if name.chars.all(shows_nothing) { return :blank }
+  if name.chars.any(c => c is '\u{202a}'..='\u{202e}' | '\u{2066}'..='\u{2069}') { return :turning }
+  if unicode.graphemes(name).any(seen => seen.char_count() > most_code_points) { return :overbuilt }
+  if unicode.grapheme_count(name) > longest_name { return :too_long }
+  none
+}
+
+fn shows_nothing(c: Char) -> Bool {
+  c.is_space() or unicode.category(c) == :control or unicode.is_default_ignorable(c)
+}
 
 pub fn name_from(typed: Str) -> Name? { Name.of(unicode.trim(typed)) }
 

@@ -77,7 +77,7 @@ test "a name has 1 to 20 characters, as a reader counts them" {
 }
 
 // These are Unicode's White_Space, Cc and Default_Ignorable_Code_Point, written out.
-table shows_nothing(point: Int) -> Bool {
+table is_blank_point(point: Int) -> Bool {
   0..=0x20 or 0x7f..=0xa0 or 0xad or 0x34f or 0x61c or 0x115f..=0x1160 or 0x1680 => true
   0x17b4..=0x17b5 or 0x180b..=0x180f or 0x2000..=0x200f or 0x2028..=0x202f => true
   0x205f..=0x206f or 0x3000 or 0x3164 or 0xfe00..=0xfe0f or 0xfeff or 0xffa0 => true
@@ -90,7 +90,7 @@ test "any code point may be in a name unless it turns text, and may be one unles
   for point in 0..=0x10ffff {
     c = Char.of(u32(point)) else continue
     expect (name_from("A{c}B") is none) == (point is 0x202a..=0x202e | 0x2066..=0x2069)
-    expect (name_from("{c}\u{200b}{c}") is none) == shows_nothing(point)
+    expect (name_from("{c}\u{200b}{c}") is none) == is_blank_point(point)
   }
 }
 

@@ -3,9 +3,13 @@ import icons { Icon }
 import unicode
 import widgets/dialog
 import widgets/toasts
-import ./answer { Answer, longest_name, name_from }
+import ./answer { Answer, flaw_in, longest_name, name_from }
 import ./attempt
 import ./lesson
+
+// A browser lays a field's text out before the page hears of it, and 100,000 accents take it 20
+// seconds. So the field holds this many UTF-16 units, where a name has at most 640.
+const field_room = 5000
 
 pub view HandIn() {
   var is_open = false
@@ -18,7 +22,7 @@ view HandInDialog(on.close) {
   var typed = ""
   live link =
     name_from(@typed).map(name => lesson.link_to(Answer(name, lesson.chosen, attempt.blurred)))
-  live is_too_long = @link is none and not unicode.trim(@typed).is_empty()
+  live flaw = if @typed.is_empty() { none } else { flaw_in(unicode.trim(@typed)) }
 
   <dialog.Dialog aria-labelledby="hand-in-title" on.close={on.close()}>
     <form on.submit={if @link is some(link) { copy_link(link) }}>
@@ -29,13 +33,14 @@ view HandInDialog(on.close) {
         <input
           autofocus
           autocomplete="off"
+          maxlength={field_room}
           aria-label="Your name"
           aria-describedby="name-hint"
-          aria-invalid={@is_too_long}
+          aria-invalid={@flaw is not none}
           value={edit @typed}
         />
-        <small id="name-hint" role="status" class.danger={@is_too_long}>
-          if @is_too_long { "That's too long. " }
+        <small id="name-hint" role="status" class.danger={@flaw is not none}>
+          if @flaw is some(flaw) { "{flaw.reason} " }
           "A name has 1 to {longest_name} characters."
         </small>
       </label>
