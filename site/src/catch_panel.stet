@@ -5,7 +5,15 @@ import ./leaks { Leak }
 
 pub view CatchPanel() {
   <GoalPicker/>
-  <p class="introduction">{chapters.exhibit.introduction()}</p>
+  <p class="introduction">
+    "This is "
+    match chapters.exhibit.maker {
+      :page => "the page's"
+      :student => "your best"
+      :classmate(name) => { <bdi>{name}</bdi>"'s" }
+    }
+    " blur. Every huddle is large enough, and here are two ways that it can still go wrong."
+  </p>
   for leak in Leak.all {
     <label class="leak">
       <input

@@ -3,7 +3,7 @@ import fields
 import icons { Icon }
 import unicode
 import extra/data_table
-import ./answer { Answer }
+import ./answer { Answer, Name }
 import ./blur_panel { Groups }
 import ./class_list
 import ./detail { percent }
@@ -66,9 +66,33 @@ view Inbox() {
     ></textarea>
     <button class="primary">"Add answers"</button>
     <p class="report" role="status">
-      if @latest is some((code, said)) and code == lesson.code { {said.text()} }
+      if @latest is some((code, said)) and code == lesson.code { <ReportText said={said}/> }
     </p>
   </form>
+}
+
+view ReportText(said: Report) {
+  (others, left_out) = (said.for_other_puzzles, said.without_room)
+
+  {said.counts()}
+  if not others.is_empty() {
+    " "<Names names={others} ending="'s"/>
+    if others.size == 1 { " was for another puzzle." } else { " were for another puzzle." }
+  }
+  if not left_out.is_empty() {
+    " {left_out.size.with_noun("name", "names")} didn't fit, since a list holds {most_names}: "
+    <Names names={left_out}/>"."
+  }
+}
+
+// Without a <bdi>, a name that's written from right to left would take its neighbors with it.
+view Names(names: [Name], ending: Str = "") {
+  for i, name in names key i {
+    if i > 0 {
+      if i == names.size - 1 { " and " } else { ", " }
+    }
+    <bdi>{name}</bdi>{ending}
+  }
 }
 
 // A row, as the table shows it.

@@ -8,7 +8,7 @@ import ./scores { Scores }
 pub type Maker = page | student | classmate(Name)
 
 pub type Exhibit { pub readonly outcome: Outcome, pub readonly maker: Maker }
-  // This is what lets `introduction` say so in fixed words.
+  // This is what lets The catch's introduction say so in fixed words.
   claim every huddle in @outcome.huddles { huddle.members.size >= @outcome.goal }
 
 pub fn Exhibit.of_plan(plan: Plan) -> Exhibit {
@@ -58,14 +58,4 @@ pub fn Exhibit.or_top_of(self, list: Roster) -> Exhibit {
   }
 
   self
-}
-
-pub fn Exhibit.introduction(self) -> Text {
-  whose = match @maker {
-    :page => "the page's"
-    :student => "your best"
-    :classmate(name) => "{name}'s"
-  }
-
-  "This is {whose} blur. Every huddle is large enough, and here are two ways that it can still go wrong."
 }
