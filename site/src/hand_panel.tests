@@ -1,6 +1,7 @@
 import test_tabs { BrowserTab, css, open_tab, role, wait }
 import ./reading {
-  count_hiding, count_huddles, headline, huddle_labels, meter, open_twelve, press_all,
+  band_ages, click_at, count_hiding, count_huddles, headline, huddle_labels, meter, open_twelve,
+  press_all,
 }
 
 with test_tabs
@@ -120,4 +121,18 @@ test "a keyboard can read the first age's count, and pressing it changes nothing
 
   tab.press("enter")
   expect huddle_labels(tab) == earlier
+}
+
+test "in a real browser, a press reaches the age that's under another's tooltip" {
+  set_time_limit(120s)
+  tab = band_ages("1-48-15-age", [])
+  tab.resize(1024, 768)
+  tab.hover("Start a band at 34")
+  wait(1s)
+  expect tab.texts(role(:tooltip)) == ["1 person"]
+  below = tab.bounding_box("Start a band at 44")
+  expect tab.bounding_box(role(:tooltip)).overlaps(below)
+
+  click_at(tab, below.x + below.width / 2.0, below.y + below.height / 2.0)
+  expect huddle_labels(tab) == ["28 people: 20–43", "20 people: 44–59"] and meter(tab) == "49.2%"
 }
