@@ -1,6 +1,7 @@
-import test_tabs { css, open_tab, wait }
+import test_tabs { css, open_tab, role, wait }
 import ./reading {
-  count_hiding, count_huddles, drawn_with, headline, huddle_labels, open_twelve, press_all,
+  count_hiding, count_huddles, drawn_with, headline, huddle_labels, move_mouse, open_twelve,
+  press_all,
 }
 import ./scene { Chapter }
 
@@ -153,5 +154,30 @@ test "a keyboard can reach every tooltip that has something to tell" {
   for chapter in Chapter.all {
     tab.click(chapter.title)
     expect tab.texts(css("{telling}:not(button:enabled), {telling}[tabindex='-1']")) == []
+  }
+}
+
+test "in a real browser, the mouse goes through every part of every kind of tooltip" {
+  set_time_limit(120s)
+  tab = open_tab("/?lesson=1-12-3-pet-age")
+  tab.set_reduced_motion(true)
+  press_all(tab, ["Your turn", "Dog", "Cat"])
+  (chapter, owner) = each(
+    ("Reveal", "Copy a link for the class"),
+    ("Reveal", css(".figure[data-tip=Mateo]")),
+    ("Blur", "Step forward"),
+    ("Your turn", "Fish"),
+    ("Your turn", "Take Cat out"),
+    ("Your turn", "Join 34 to the band before"),
+    ("Your turn", "Undo"),
+  )
+  tab.click(chapter)
+  for (across, down) in [(0.5, 0.5), (0.1, 0.1), (0.9, 0.1), (0.1, 0.9), (0.9, 0.9)] {
+    tab.hover(css("h1"))
+    tab.hover(owner)
+    wait(1s)
+    tip = tab.bounding_box(role(:tooltip))
+    move_mouse(tab, tip.x + across * tip.width, tip.y + down * tip.height)
+    expect tab.count(css(".classroom:hover")) == 1
   }
 }

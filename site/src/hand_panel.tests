@@ -1,6 +1,6 @@
 import test_tabs { BrowserTab, css, open_tab, role, wait }
 import ./reading {
-  band_ages, click_at, count_hiding, count_huddles, headline, huddle_labels, meter, open_twelve,
+  band_ages, count_hiding, count_huddles, headline, huddle_labels, meter, move_mouse, open_twelve,
   press_all,
 }
 
@@ -133,6 +133,8 @@ test "in a real browser, a press reaches the age that's under another's tooltip"
   below = tab.bounding_box("Start a band at 44")
   expect tab.bounding_box(role(:tooltip)).overlaps(below)
 
-  click_at(tab, below.x + below.width / 2.0, below.y + below.height / 2.0)
+  move_mouse(tab, below.x + below.width / 2.0, below.y + below.height / 2.0)
+  tab.pointer_down()
+  tab.pointer_up()
   expect huddle_labels(tab) == ["28 people: 20–43", "20 people: 44–59"] and meter(tab) == "49.2%"
 }

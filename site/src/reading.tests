@@ -96,11 +96,9 @@ pub fn whose(tab: BrowserTab) -> Text { tab.texts(css(".whose")).join("") }
 // The toasts that are showing, from the oldest.
 pub fn notices(tab: BrowserTab) -> List<Text> { tab.texts(css(".toast span")) }
 
-// Presses whatever is at a point of the window. A step that names a control would get past a
-// tooltip that covers it, as a person's mouse doesn't.
-pub fn click_at(tab: BrowserTab, x: F64, y: F64) {
+// Moves the mouse to a point of the window. A step that names a control would get past a tooltip
+// that covers it, as a person's mouse doesn't.
+pub fn move_mouse(tab: BrowserTab, x: F64, y: F64) {
   page = tab.bounding_box(css("main"))
   tab.point_at(css("main"), x - page.x, y - page.y)
-  tab.pointer_down()
-  tab.pointer_up()
 }
