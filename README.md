@@ -34,6 +34,7 @@ It's written in Stet, whose pages are experimental, and has only been tried in C
 - **A student's work lasts as long as their tab,** and their blur follows them to another link in that tab. Other tabs don't see it. A reload forgets only the steps that Undo could take back.
 - **"Start over", "Restore" and "Start from the page's blur" replace the blur of all four facts,** and Undo brings it back.
 - **The way back from "New crowd" is the old crowd's link.**
+- **A press goes through a tooltip** to the control under it. So a tooltip goes when the mouse leaves its control, even for the tooltip itself.
 - **All of a followed person's card can be read on a phone,** without scrolling sideways or shrinking the faces. It lies along the bottom of the screen.
 
 ### Handing in

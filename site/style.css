@@ -103,6 +103,9 @@ main.is-arriving { padding-bottom: 200rem }
 .verdict.is-success { background: var(--cheer-tint) }
 .verdict.is-success h2 { color: var(--cheer) }
 
+/* A tooltip may cover a control, and mustn't take the press that's meant for it. */
+.floating-panel:has([role="tooltip"]) { pointer-events: none }
+
 /* On a phone, the crowd stays in the top half while the controls scroll under it. */
 @media (width < 900px) {
   html { scroll-padding-top: 52svh }

@@ -174,10 +174,11 @@ test "in a real browser, the mouse goes through every part of every kind of tool
   tab.click(chapter)
   for (across, down) in [(0.5, 0.5), (0.1, 0.1), (0.9, 0.1), (0.1, 0.9), (0.9, 0.9)] {
     tab.hover(css("h1"))
+    wait(1s)
     tab.hover(owner)
     wait(1s)
     tip = tab.bounding_box(role(:tooltip))
     move_mouse(tab, tip.x + across * tip.width, tip.y + down * tip.height)
-    expect tab.count(css(".classroom:hover")) == 1
+    expect tab.count(css("main:hover")) == 1 and tab.count(css("[popover]:hover")) == 0
   }
 }
