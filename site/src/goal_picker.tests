@@ -1,5 +1,5 @@
 import test_tabs { BrowserTab, css, open_tab, wait }
-import ./reading { count_huddles, headline, meter, press_all }
+import ./reading { count_huddles, headline, meter, notices, press_all }
 
 with test_tabs
 
@@ -53,6 +53,13 @@ test "shrinking the crowd below the size lowers the size, and says so" {
   tab.type("People in the crowd", "48")
   tab.click("Blur")
   expect chosen_size(tab) == "{lowered}" and sizes(tab, ":disabled") == ""
+}
+
+test "when the size is lowered twice at once, only the later notice shows" {
+  tab = open_tab("/?lesson=1-48-20-age")
+  tab.type("People in the crowd", "19")
+  tab.type("People in the crowd", "13")
+  expect notices(tab) == ["A crowd of 13 is too small for huddles of 15, so the size is now 10."]
 }
 
 test "a link whose size isn't offered, or is larger than its crowd, opens the usual crowd" {
