@@ -62,6 +62,41 @@ test "when the size is lowered twice at once, only the later notice shows" {
   expect notices(tab) == ["A crowd of 13 is too small for huddles of 15, so the size is now 10."]
 }
 
+// These are the crowds at which the sizes that fit change.
+type SmallCrowd = Int where it is 14 | 15 | 19 | 20
+type Step = resize(SmallCrowd) | choose_largest | choose_smallest | pause
+
+test "whatever is done to the crowd and the size, a notice gives only the size that's chosen" (
+  steps: List<Step>,
+) {
+  set_time_limit(120s)
+  tab = open_tab("/?lesson=1-20-20-age")
+  var people = 20, size = 20
+  for step in [Step.resize(19)] + steps {
+    match step {
+      :resize(count) => {
+        people = count
+        tab.type("People in the crowd", "{people}")
+        if size > people {
+          size = people / 5 * 5
+          expect notices(tab).size == 1
+        }
+      }
+      :choose_largest | :choose_smallest => {
+        size = if step == :choose_largest { people / 5 * 5 } else { 2 }
+        press_all(tab, ["Blur", "At least {size}", "Reveal"])
+      }
+      :pause => wait(3s)
+    }
+
+    shown = notices(tab)
+    expect shown.size <= 1 and shown.all(notice => notice.ends_with("the size is now {size}."))
+  }
+
+  wait(6s)
+  expect notices(tab) == []
+}
+
 test "a link whose size isn't offered, or is larger than its crowd, opens the usual crowd" {
   tab = open_tab("/?lesson={each("1-48-9", "1-48-11", "1-48-21", "1-12-15", "1-19-20")}-age")
   expect headline(tab) == "48 people, one cozy crowd"

@@ -93,7 +93,7 @@ pub fn address_in(link: Str) -> Text { "/?{link.cut('?').1 else ""}" }
 
 pub fn whose(tab: BrowserTab) -> Text { tab.texts(css(".whose")).join("") }
 
-// The toasts that are showing, from the oldest.
+// The words of each toast that's showing.
 pub fn notices(tab: BrowserTab) -> List<Text> { tab.texts(css(".toast span")) }
 
 // Moves the mouse to a point of the window. A step that names a control would get past a tooltip
