@@ -24,7 +24,7 @@ It's written in Stet, whose pages are experimental, and has only been tried in C
   - A cut that leaves a good code, such as `1-48-15-pet`, can't be noticed.
 - **The size is never larger than the crowd,** since no blur could reach it. The sizes came without a rule for crowds of 12 to 19, so the owner may want to look at this one.
   - A size that's too large still shows, but can't be pressed, and a line under the sizes says why. A size that equals the crowd can be chosen.
-  - Shrinking the crowd below the size lowers the size to the largest that fits, and a notice says so. Growing the crowd again doesn't raise it.
+  - Shrinking the crowd below the size lowers the size to the largest that fits, and a notice says so. Only the latest such notice shows, and it goes if another size is chosen. Growing the crowd again doesn't raise it.
   - A lesson's or an answer's link that asks for more people than its crowd has is damaged.
 - **All ten sizes show at once,** on a phone too, in every chapter after Reveal. A link that names a number between them, such as 9 or 11, is damaged.
 - **The page's plan for a size carries on from its plan for the size below,** working up through every number between them. It adds steps until its first success, or none if the huddles are large enough already. So a numbered step shows the same blur at every size whose plan reaches it. The headline judges the chosen size at every step.

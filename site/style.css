@@ -106,6 +106,9 @@ main.is-arriving { padding-bottom: 200rem }
 /* A tooltip may cover a control, and mustn't take the press that's meant for it. */
 .floating-panel:has([role="tooltip"]) { pointer-events: none }
 
+/* lesson.stet gives a toast a button with no words, just so that it can take the toast back. */
+.toast button:empty { display: none }
+
 /* On a phone, the crowd stays in the top half while the controls scroll under it. */
 @media (width < 900px) {
   html { scroll-padding-top: 52svh }

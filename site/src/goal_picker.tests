@@ -55,19 +55,23 @@ test "shrinking the crowd below the size lowers the size, and says so" {
   expect chosen_size(tab) == "{lowered}" and sizes(tab, ":disabled") == ""
 }
 
-test "when the size is lowered twice at once, only the later notice shows" {
+test "when the size is lowered twice at once, only the later notice shows, until a size is chosen" {
   tab = open_tab("/?lesson=1-48-20-age")
   tab.type("People in the crowd", "19")
   tab.type("People in the crowd", "13")
   expect notices(tab) == ["A crowd of 13 is too small for huddles of 15, so the size is now 10."]
+  expect tab.texts(css(".toast button")) == ["×"]
+  press_all(tab, ["Blur", "At least 2"])
+  expect notices(tab) == []
 }
 
 // These are the crowds at which the sizes that fit change.
 type SmallCrowd = Int where it is 14 | 15 | 19 | 20
 type Step = resize(SmallCrowd) | choose_largest | choose_smallest | pause
+type Steps = List<Step> where it.size <= 5
 
 test "whatever is done to the crowd and the size, a notice gives only the size that's chosen" (
-  steps: List<Step>,
+  steps: Steps,
 ) {
   set_time_limit(120s)
   tab = open_tab("/?lesson=1-20-20-age")

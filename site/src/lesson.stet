@@ -62,10 +62,27 @@ pub fn set_visible(fact: Fact, is_on: Bool) {
 pub fn show_every_fact() { @chosen.visible = Fact.all.list() }
 
 pub fn set_goal(size: OfferedGoal) {
+  if size != @goal { report_lowered_goal.stop() }
   @chosen = @chosen.with_goal(size) else panic("a size that's too large is disabled")
 }
 
-pub fn set_crowd_size(size: CrowdSize) { @chosen = @chosen.with_crowd_size(size) }
+pub fn set_crowd_size(size: CrowdSize) {
+  earlier = @goal
+  @chosen = @chosen.with_crowd_size(size)
+  if @goal != earlier { report_lowered_goal(earlier) }
+}
+
+// The sizes don't show beside the crowd's slider, so a change to the size would go unnoticed.
+action report_lowered_goal(earlier: OfferedGoal) {
+  restart if running
+
+  // Only a toast with a button can be taken back, which stopping this action does.
+  _ = await toasts.show_with_button(
+    "A crowd of {@crowd_size} is too small for huddles of {earlier}, so the size is now {@goal}.",
+    "",
+    duration: 5s,
+  )
+}
 
 // Picks any crowd but the present one.
 pub fn new_crowd() {

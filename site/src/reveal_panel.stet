@@ -1,7 +1,7 @@
 // The controls for the first chapter: the crowd, and a switch for each fact.
 import icons { Icon }
 import widgets/toasts
-import ./crowd { CrowdSize, largest_crowd, smallest_crowd }
+import ./crowd { largest_crowd, smallest_crowd }
 import ./facts { Fact }
 import ./lesson
 
@@ -21,7 +21,7 @@ pub view RevealPanel() {
         min={smallest_crowd}
         max={largest_crowd}
         value={lesson.crowd_size}
-        on.input={resize_crowd(value)}
+        on.input={lesson.set_crowd_size(value)}
       />
     </label>
     <button on.click={lesson.new_crowd()}><Icon name={icons.dices}/>"New crowd"</button>
@@ -34,17 +34,6 @@ pub view RevealPanel() {
       <Icon name={icons.link}/>
     </button>
   </div>
-}
-
-// The sizes don't show in this chapter, so a change to the size would go unnoticed.
-fn resize_crowd(size: CrowdSize) {
-  earlier = lesson.goal
-  lesson.set_crowd_size(size)
-  if lesson.goal != earlier {
-    toasts.show(
-      "A crowd of {size} is too small for huddles of {earlier}, so the size is now {lesson.goal}."
-    )
-  }
 }
 
 action copy_link() {
