@@ -39,7 +39,7 @@ It's written in Stet, whose pages are experimental, and has only been tried in C
 
 ### Handing in
 
-- **A name has 1 to 20 characters,** not counting spaces at its ends. They're counted as a reader would, so an accented letter or a flag is one. Names are shown as plain text, and never in the headline or the line under it. In a sentence a name keeps its direction to itself, and its line breaks show as spaces.
+- **A name has 1 to 20 characters,** not counting spaces at its ends. They're counted as a reader would, so an accented letter or a flag is one. Names are shown as plain text, and never in the headline or the line under it. A name keeps its direction to itself, and accents that would cover another line are cut off. In a sentence, its line breaks show as spaces.
 - **A name is refused** if one of its characters has more than 16 code points, if it holds a direction mark from U+202A to U+202E or U+2066 to U+2069, or if it has only spaces, control characters and those that Unicode calls default-ignorable.
   - The dialog says why, and gives no link. A link with such a name is damaged, and a saved one is dropped from its list.
   - The dialog's field keeps only the first 5,000 UTF-16 units of a paste, and judges those, since a browser can freeze on laying out more. The longest name has 640.

@@ -23,6 +23,6 @@ textarea { min-height: 0; height: 3.8rem; resize: none }
 .roster :global(:is(th, td):first-child) { width: 3.5rem }
 .roster :global(tr:has([aria-current])) { --row-background: var(--secondary) }
 .name { text-align: start; white-space: pre-wrap }
-.name, bdi { overflow-wrap: anywhere }
+bdi { overflow-wrap: anywhere }
 .name[aria-current], .whose bdi { font-weight: 600 }
 .remark { display: block; color: var(--muted-foreground) }

@@ -140,7 +140,7 @@ view Standings() {
               aria-current={if line.is_shown { "true" }}
               on.click={class_list.show(line.id)}
             >
-              {line.name}
+              <bdi>{line.name}</bdi>
             </button>
             if line.place is none { <small class="remark">{line.remark}</small> }
           }

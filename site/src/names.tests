@@ -7,9 +7,9 @@ import ./scene { Chapter }
 
 with test_tabs
 
-// A browser keeps the direction of what's in a <bdi> or a button to itself.
+// A <bdi> keeps a name's direction to itself, and style.css keeps its accents on its own line.
 fn count_apart(tab: BrowserTab, part: Str) -> Int {
-  tab.texts(css("bdi, button:not(:has(bdi))")).sum(text => text.count(part))
+  tab.texts(css("bdi")).sum(text => text.count(part))
 }
 
 fn count_shown(tab: BrowserTab, part: Str) -> Int { tab.texts(css("body"))[0].count(part) }
