@@ -72,7 +72,7 @@ view Inbox() {
 }
 
 view ReportText(said: Report) {
-  (others, left_out) = (said.for_other_puzzles, said.without_room)
+  (others, left_out) = (said.for_other_puzzles.values(), said.without_room.values())
 
   {said.counts()}
   if not others.is_empty() {

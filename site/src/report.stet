@@ -6,8 +6,8 @@ import ./roster { Roster, id_of }
 pub data Report {
   read: Int = 0,
   damaged: Int = 0,
-  for_other_puzzles: List<Name> = [],
-  without_room: List<Name> = [],
+  for_other_puzzles: Map<Text, Name> = Map(),
+  without_room: Map<Text, Name> = Map(),
 }
 
 pub fn add_all(edit list: Roster, text: Str) -> Report {
@@ -31,9 +31,7 @@ pub fn add_all(edit list: Roster, text: Str) -> Report {
   report
 }
 
-fn note(edit names: List<Name>, name: Name) {
-  if not names.any(other => id_of(other) == id_of(name)) { names.push(name) }
-}
+fn note(edit names: Map<Text, Name>, name: Name) { _ = names.get_or_insert(id_of(name), name) }
 
 // Leaves the names out, since they have to be drawn apart from the words around them.
 pub fn Report.counts(self) -> Text {

@@ -4,7 +4,7 @@ import ./planner
 import ./puzzle { Puzzle }
 import ./setup { Setup }
 
-// This fails by running out of time, if each name is compared with all those before it.
+// This fails by running out of steps, if each name is compared with all those before it.
 test "thousands of the largest names are reported promptly, each once and as it first came" {
   twelve = Puzzle { people: crowd.invent(1, 12), visible: [:age], goal: 3 }
   var list = Roster(Setup { crowd_size: 12, visible: [:age] }, planner.plan(twelve))
@@ -14,6 +14,8 @@ test "thousands of the largest names are reported promptly, each once and as it 
   links =
     (names + [names[2999].lower_ascii()]).map(name => link_for(banded_answer(name, [], goal: goal)))
   said = add_all(edit list, links.join(" "))
-  expect said.without_room.map(name => "{name}") == if goal == 3 { names[60..] } else { [] }
-  expect said.for_other_puzzles.map(name => "{name}") == if goal == 4 { names[..] } else { [] }
+  expect said.without_room.values().map(name => "{name}")
+    == if goal == 3 { names[60..] } else { [] }
+  expect said.for_other_puzzles.values().map(name => "{name}")
+    == if goal == 4 { names[..] } else { [] }
 }
