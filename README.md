@@ -22,7 +22,7 @@ It's written in Stet, whose pages are experimental, and has only been tried in C
 - **A lesson's code ends at the first character that isn't an English letter, a digit or a hyphen,** whatever follows. It's the crowd's number, its people, the size and then any facts, as in `?lesson=1-48-15-pet-age`. Facts may be repeated, or come in any order.
   - It's damaged if a number is missing or isn't one that the page offers, or if a later part isn't a fact's name. It then opens the usual crowd, with a notice that stays until it's dismissed. A reload doesn't repeat that.
   - A cut that leaves a good code, such as `1-48-15-pet`, can't be noticed.
-- **The size is never larger than the crowd,** since no blur could reach it. The sizes came without a rule for crowds of 12 to 19, so the owner may want to look at this one.
+- **The size is never larger than the crowd,** since no blur could reach it.
   - A size that's too large still shows, but can't be pressed, and a line under the sizes says why. A size that equals the crowd can be chosen.
   - Shrinking the crowd below the size lowers the size to the largest that fits, and a notice says so. Only the latest such notice shows, and it goes if another size is chosen. Growing the crowd again doesn't raise it.
   - A lesson's or an answer's link that asks for more people than its crowd has is damaged.
@@ -68,6 +68,14 @@ It's the page's address, and then `?handin=PUZZLE.BLUR.NAME.CHECK`:
 - **Adding, showing or removing answers never changes your own blur or your best.**
 - **The catch shows whichever lost least** of the page's blur, your best and the list's top placed row. A tie goes to the page, and then to your best.
 
+### Limits
+
+- Turkish names such as "Yıldız" and "YILDIZ" count as two.
+- Students with the same name share a row.
+- A pasted link that a mail service has rewritten may be neither read nor counted.
+- A link that's pasted twice counts twice in the report.
+- A blur that differs from the page's only where nobody is affected ties, and earns a place.
+
 ## The rules, and what's proved
 
 These rules are proved, except where one says that a part is only tested. The proofs cover how the answers are worked out, and not how the page shows them. The files are in site/src.
@@ -78,7 +86,7 @@ These rules are proved, except where one says that a part is only tested. The pr
 - **Success always comes with the words "It doesn't guarantee anonymity."** No headline says "anonymous", "anonymity", "safe", "private" or "protect", and the line under it names anonymity only in that caveat. A leak that misses is put down to luck, and never called a success (verdict.stet).
 - **The headline's numbers are exact:** how many are alone, how many need more company, how many a leak gives away, and the size in a success (verdict.stet). The catch sounds its alarm just when the leak gives someone away (scene.stet).
 - **A lesson's size is one of the ten, and never larger than its crowd,** whatever a link or a save holds. A size is refused just when the crowd is smaller than it. Resizing the crowd keeps the size if it fits, and otherwise gives the largest that does (setup.stet). Which buttons are disabled, and that a link with a bad size opens the usual crowd, are only tested.
-- **A lesson's link gives the same crowd, facts and size whatever follows it,** unless that begins with an English letter, a digit or a hyphen. A code is only ever read as its own three numbers and exactly its facts, and never if it has any other part (setup.stet). That facts may be repeated or reordered, and that a damaged link says so, are only tested.
+- **A lesson's link gives the same crowd, facts and size whatever follows it,** unless that begins with an English letter, a digit or a hyphen. A code that's read gives its own three numbers and exactly its facts, and has no other part (setup.stet). That one with repeated or reordered facts is read, and that a damaged link says so, are only tested.
 - **The page's plan always finishes, with every huddle at the chosen size,** for any crowd of up to 96 that has that many people. It starts from the exact facts, only ever blurs, and stops at its first success (planner.stet).
 - **Choosing a larger size in Blur never splits a huddle or lowers the meter.** It's proved that the larger size's plan begins with all the smaller one's steps, and that no step splits a huddle or lowers the meter (planner.stet). That choosing it never sends you back to an earlier step is only tested.
 - **The meter's figure is the share of differences that blurring has hidden,** rounded up to a tenth of a percent. Two people who differ in one visible fact make one difference. It's 0 for exact facts, is above 0 once any difference is hidden, and never falls as facts are blurred (detail.stet, against a separate count in pairs.stet).
@@ -86,7 +94,7 @@ These rules are proved, except where one says that a part is only tested. The pr
 - **An answer's link gives back the same name, puzzle and blur,** whatever follows it. One that's cut short is never read as an answer. Facts that are switched off leave no trace in it (answer.stet). Finding the links in a chat, counting the damaged ones, and noticing one that's altered are only tested.
 - **An answer has the same huddles, headline and meter in The class as in Your turn** (scene.stet). That the huddles are drawn in the same order is only tested.
 - **Whatever a link or a save holds, an answer has a place just when every huddle has the chosen size and it isn't the page's own blur.** Its place is one more than the number of placed answers that lost less, and it's never listed under one that lost more or has no place (roster.stet). The alphabetical order is only tested.
-- **A list has at most 60 rows, one to a name, all for its own puzzle.** A new answer takes its name's row, unless the old one has a place and the new one has none or loses no less. Adding or removing an answer changes no other name's answer (roster.stet). Which spellings count as one name is only tested, and REVIEWS.md has some that go wrong.
+- **A list has at most 60 rows, one to a name, all for its own puzzle.** A new answer takes its name's row, unless the old one has a place and the new one has none or loses no less. Adding or removing an answer changes no other name's answer (roster.stet). Which spellings count as one name is only tested.
 - **The catch shows the blur that lost least, of the page's, the student's best and the placed answers.** It's proved that every huddle in it has the chosen size, and that one blur replaces another just when it lost less (exhibit.stet, scene.stet). That all three are compared, who wins a tie, and the words that say whose blur it is, are only tested.
 - **A leak gives away just those whom its story says:** whoever has their huddle's only sweater of a color, or everyone in a huddle that agrees on the secret (leaks.stet).
 
@@ -104,7 +112,10 @@ These rules are proved, except where one says that a part is only tested. The pr
 - Your turn's rugs, faces, headline, meter and scoreboard, against a plain model, on generated crowds, presses and reloads and on one crowd of 96 (chapters.tests, model.tests). The model is told where the page's plan ends. Blur and The catch are read back on generated crowds too.
 - That adding, showing or removing answers leaves your own blur and your best alone (class_panel.tests, class_list.tests).
 - The list against a plain one, on generated answers and removals (roster.tests). That a link opens on the scene that its student saw, on generated crowds and presses (chapters.tests).
-- What a name may be, what the page says of a pasted text, why a row has no place, which row shows, and that names stay plain text and out of the headline.
+- What a name may be, for every code point and for generated stacks of accents (answer.tests). That rule is checked on every name that's typed, or read from a link or a save.
+- That names stay plain text, out of the headline, and apart from the words around them (names.tests), and that thousands of the largest are read promptly (report.tests).
+- What the page says of a pasted text, that a blank one changes nothing, why a row has no place, and which row shows.
+- That a notice of a lowered size gives the size that's chosen (goal_picker.tests), and that the mouse goes through tooltips (app.tests).
 - Which moves the plan picks, how wide the bands become, and that what's said of each step is true of the crowd (wording.tests).
 - Which step shows after any presses of the player and the sizes (blur_panel.tests).
 - That two people's tags and records match just where their blurred facts do (records.tests).
@@ -112,7 +123,7 @@ These rules are proved, except where one says that a part is only tested. The pr
 - Saving a student's work and the class's lists, and carrying on when a save is damaged or the storage is full.
 - The controls, Undo, the playback, the link, the place that a reload scrolls to, and the fit on a phone, which includes the longest card at four sizes of screen, the ten sizes at three, and a full list with the longest name. Nothing checks what the page says when a browser won't copy a link.
 
-Nothing checks the animations.
+Nothing checks the animations, or that tall accents are cut off.
 
 ## Stet's parts
 
