@@ -2,7 +2,8 @@
 import ./answer { Name, find_answers }
 import ./roster { Roster, id_of }
 
-// `read` counts the answers to the list's own puzzle, whether or not they got a row.
+// `read` counts the answers to the list's own puzzle, whether or not they got a row. Names are
+// kept by their ids, so that each is given once.
 pub data Report {
   read: Int = 0,
   damaged: Int = 0,
