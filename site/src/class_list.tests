@@ -80,6 +80,33 @@ test "an opened answer that does worse than its name's row shows, and doesn't ta
   expect whose(tab) == "This is Ada's answer." and meter(tab) == "18.2%"
 }
 
+test "an opened answer with no row shows until any puzzle's list is next used" {
+  tab = open_tab(link_for(banded_answer("Ada", [32, 47, 52])))
+  _ = add_answers(tab, link_for(banded_answer("Cy", [45])))
+  tab.visit(link_for(banded_answer("Ada", [28])))
+  press_all(tab, ["At least 4", "At least 3"])
+  expect meter(tab) == "69.7%" and tab.count(css("[aria-current].name")) == 0
+
+  match each(0..3) {
+    0 => tab.click("Remove Cy")
+    1 => _ = add_answers(tab, "hello")
+    else => {
+      tab.click("At least 4")
+      _ = add_answers(tab, "hello")
+      tab.click("At least 3")
+    }
+  }
+
+  expect whose(tab) == "This is Ada's answer." and meter(tab) == "18.2%"
+}
+
+test "an opened answer that's in the list already shows as its row, with that row's spelling" {
+  tab = open_tab(link_for(banded_answer("Ada", [32, 47, 52])))
+  tab.visit(link_for(banded_answer("Cy", [45])))
+  tab.visit(link_for(banded_answer("CY", [45])))
+  expect whose(tab) == "This is Cy's answer." and tab.texts(css("[aria-current].name")) == ["Cy"]
+}
+
 test "an opened answer that doesn't fit shows, and the page says so" {
   set_time_limit(120s)
   tab = open_tab("/?lesson=1-12-3-age")

@@ -1,7 +1,7 @@
 import json
 import test_tabs { BrowserTab, css, open_tab, wait }
 import ./crowd
-import ./examples { banded_answer, blur_from, forged_code, link_for }
+import ./examples { banded_answer, blur_from, forged_code, link_for, signed }
 import ./facts { Fact }
 import ./planner
 import ./puzzle { Puzzle }
@@ -93,6 +93,24 @@ test "a damaged link, or one for another puzzle, is reported and isn't added" {
   expect class_rows(tab).is_empty() and tab.is_visible("No answers to this puzzle yet.")
   expect meter(tab) == "47.0%" and not tab.screen().contains("for another puzzle")
   expect headline(tab) == "Everyone has company, 4 or more to a huddle"
+}
+
+test "a link that the page wouldn't have written is damaged, even with the right checksum" {
+  body = "01-12-3-age.0000000000000000000000000ppppppppppppppp.416461"
+  expect signed(body) == "{body}.745576cd"
+  expect add_answers(open_class(), "?handin={signed(body)}")
+    == "Read 0 answers for this puzzle. 1 link was damaged."
+}
+
+test "the report gives its counts, then those for other puzzles, and then those that didn't fit" {
+  set_time_limit(120s)
+  tab = open_class()
+  _ = add_answers(tab, List.filled_by(60, i => link("No. {i}", [])).join(" "))
+  ours = ["Ada", "Ben", "ADA"].map(name => link(name, [45]))
+  others = ["Fay", "Gus", "Hal"].map(name => link_for(banded_answer(name, [45], goal: 4)))
+  cut = link("Cy", [45])
+  expect add_answers(tab, (ours + others + [cut[..cut.size - 1]]).join(" "))
+    == "Read 3 answers for this puzzle. 1 link was damaged. Fay's, Gus's and Hal's were for another puzzle. 2 names didn't fit, since a list holds 60: Ada and Ben."
 }
 
 test "a double click on Add answers keeps the report, and so does a press with a blank box" {
@@ -273,6 +291,24 @@ test "a row stays chosen when a new answer takes it, but not in another list or 
   expect whose(tab) == "This is Ada's answer."
 }
 
+test "the report and the pressed row wait at their puzzle, until another puzzle has one" {
+  tab = open_class()
+  _ = add_answers(tab, "{link("Ada", [32, 47, 52])} {link("Cy", [45])}")
+  press_all(tab, ["Show Cy's answer", "At least 4"])
+  expect report_text(tab) == "" and whose(tab) == "This is the page's blur."
+  tab.click("At least 3")
+  expect report_text(tab) == "Read 2 answers for this puzzle. No link was damaged."
+  expect whose(tab) == "This is Cy's answer."
+
+  tab.click("At least 4")
+  _ = add_answers(tab, link_for(banded_answer("Fay", [45], goal: 4)))
+  tab.click("At least 3")
+  expect report_text(tab) == "" and whose(tab) == "This is Cy's answer."
+
+  press_all(tab, ["At least 4", "Show Fay's answer", "At least 3"])
+  expect whose(tab) == "This is Ada's answer."
+}
+
 test "removing a row moves the others up, for good" {
   tab = after_second_tries()
   press_all(tab, ["Remove Ada", "Remove Ben", "Remove Dee"])
@@ -330,6 +366,17 @@ test "the catch passes over a row with no place, and gives a tie to your own bes
   expect tab.is_visible(css(".is-ahead"))
   press_all(tab, ["The class", "At least 6"])
   expect the_catch(tab).starts_with("This is the page's blur, 100.0%")
+}
+
+test "the catch gives a tie to the page, over your best and the top row" {
+  tab = band_the_twelve([48])
+  expect tab.is_visible("Your best ties the page, at 47.0% lost.")
+  tab.click("The class")
+  _ = add_answers(tab, link("Cy", [48]))
+  expect class_rows(tab) == ["1 Cy 47.0%"]
+  tab.click("The catch")
+  expect tab.has_text(css(".introduction"), "This is the page's blur.")
+  expect huddle_labels(tab) == ["7 people: 40–59", "5 people: 20–39"]
 }
 
 test "answers at 15 come back with that size, and have a list of their own" {

@@ -69,6 +69,20 @@ test "a name that could spoil the teacher's screen gets a reason, and no link" {
   expect tab.texts(css("#name-hint")) == ["{reason} A name has 1 to 20 characters."]
 }
 
+test "a name with two flaws gets one reason" {
+  heap = "Z" + "\u{301}".repeat(16)
+  (name, reason) = each(
+    ("\u{202e}", blank),
+    ("\u{202e}{heap}", turning),
+    ("W".repeat(21) + "\u{202e}", turning),
+    ("W".repeat(20) + heap, overbuilt),
+  )
+  tab = band_the_twelve([])
+  tab.click("Hand in")
+  tab.paste("Your name", name)
+  expect tab.texts(css("#name-hint")) == ["{reason} A name has 1 to 20 characters."]
+}
+
 // A browser takes many seconds to lay so many accents out, even in the field itself.
 test "in a real browser, a name with 100,000 accents is refused, and never all in the field" {
   set_time_limit(120s)

@@ -86,6 +86,18 @@ test "every change can be undone, even starting over" {
   expect meter(tab) == "6.0%"
 }
 
+test "starting from the page's blur replaces that of a fact that's switched off, until Undo" {
+  tab = open_tab("/?lesson=1-12-3-pet")
+  press_all(tab, ["Your turn", "Rabbit", "Cat"])
+  expect meter(tab) == "10.0%"
+  press_all(tab, ["Reveal", "Pet", "Age", "Your turn", "Start from the page's blur"])
+  expect meter(tab) == "47.0%"
+  press_all(tab, ["Reveal", "Age", "Pet", "Your turn"])
+  expect meter(tab) == "0.0%" and huddle_labels(tab).has("Mateo, alone: Rabbit")
+  tab.click("Undo")
+  expect meter(tab) == "10.0%" and huddle_labels(tab).has("6 people: Cat or Rabbit")
+}
+
 test "a student's blur stays out of the other chapters, and is there when they come back" {
   tab = open_editor(["Pet"])
   press_all(tab, ["Cat", "Rabbit", each("Reveal", "Blur")])

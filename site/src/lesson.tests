@@ -1,6 +1,6 @@
 import test_tabs { open_tab, wait }
 import ./examples { banded_answer }
-import ./reading { class_rows, count_huddles, headline, notices }
+import ./reading { class_rows, count_huddles, headline, notices, press_all }
 
 with test_tabs
 
@@ -42,5 +42,38 @@ test "an address with both kinds of link speaks of the usual crowd only if it op
   expect notices(tab) == [] and class_rows(tab) == ["1 Ada 45.5%"]
 
   tab.visit("/?lesson=1-48-9&handin={handed[..20]}")
-  expect notices(tab).size == 2 and notices(tab).has(damaged)
+  expect notices(tab)
+    == ["That answer's link is damaged, so nothing was added. Ask for it again.", damaged]
+}
+
+test "a good answer's link decides the puzzle, and a damaged one leaves that to the lesson's" {
+  both = "/?lesson=1-48-15-pet&handin=1-12-3-age.000000000000cccccccccccccccrrrrrwwwwwwww.416461.8d689a56"
+  tab = open_tab(both)
+  expect tab.attribute("The class", "aria-selected") == "true" and notices(tab) == []
+  expect class_rows(tab) == ["1 Ada 18.2%"] and tab.address() == "/?lesson=1-12-3-age"
+
+  tab.visit(both[..both.size - 1])
+  expect tab.attribute("Reveal", "aria-selected") == "true"
+  expect headline(tab) == "Nobody is alone yet" and tab.address() == "/?lesson=1-48-15-pet"
+  expect notices(tab) == ["That answer's link is damaged, so nothing was added. Ask for it again."]
+}
+
+test "a lesson's numbers may begin with zeros, which the address then drops" {
+  tab = open_tab("/?lesson=01-048-03-age-pet")
+  wait(200ms)
+  expect headline(tab) == "34 of 48 are alone" and notices(tab) == []
+  expect tab.address() == "/?lesson=1-48-3-pet-age"
+}
+
+test "each button that copies a link says what it's for" {
+  tab = open_tab("/?lesson=1-12-3-age")
+  tab.click("Copy a link for the class")
+  expect notices(tab) == ["Link copied. It opens this crowd, with these facts switched on."]
+  expect (tab.copied() else "").ends_with("?lesson=1-12-3-age")
+
+  tab.reload()
+  press_all(tab, ["Your turn", "Hand in"])
+  tab.type("Your name", "Ada")
+  tab.click("Copy the link")
+  expect notices(tab) == ["Link copied. Send it to your teacher."]
 }
