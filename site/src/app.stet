@@ -50,7 +50,7 @@ view Masthead() {
 view Scene() {
   live leak = if chapters.current == :leaking { some(chapters.leak) } else { none }
   live to_beat = if chapters.current is :by_hand | :comparing {
-    some(playback.answer.lost)
+    some(playback.pages_outcome.lost)
   } else {
     none
   }

@@ -12,7 +12,7 @@ pub var current: Chapter = if lesson.opened is none { :revealing } else { :compa
 pub var leak = Leak.sweater
 
 // The blur that the catch holds up.
-pub live exhibit = scoreboard.winner.or_top_of(class_list.list)
+pub live exhibit = playback.pages_exhibit.or_better(scoreboard.bests).or_top_of(class_list.list)
 
 live blurred = match @current {
   :revealing => Blur.exact()

@@ -106,8 +106,8 @@ fn Lesson.take_step(edit self, step: Step) {
 // The model has no planner, so it's told where the page's plan ends.
 fn Lesson.pages_marks(self) -> Marks {
   puzzle = Puzzle { people: @model.people, visible: @model.visible, goal: @model.goal }
-  answer = planner.plan(puzzle).answer()
-  Marks { by_fact: Fact.all.map(fact => answer.grouping(fact).leaders) }
+  pages_blur = planner.plan(puzzle).pages_blur()
+  Marks { by_fact: Fact.all.map(fact => pages_blur.grouping(fact).leaders) }
 }
 
 fn Lesson.compare_floor(self) {

@@ -35,7 +35,7 @@ pub live shown: Answer? = if @unlisted is some((handed, _)) {
   @shown_row?.entry.answer
 }
 
-pub live blurred = @shown?.blur else playback.plan.answer()
+pub live blurred = @shown?.blur else playback.pages_blur
 
 task open_link {
   if not lesson.came_with_answer { return }

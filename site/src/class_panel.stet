@@ -18,12 +18,12 @@ pub view ClassPanel(outcome: Outcome) {
   <GoalPicker/>
   <Inbox/>
   <p class="to-beat">
-    if playback.answer.lost == 0 {
+    if playback.pages_outcome.lost == 0 {
       "No blurring is needed, so there's no beating the page's "
     } else {
       "The figure to beat is the page's "
     }
-    <strong>{percent(playback.answer.lost)}</strong>
+    <strong>{percent(playback.pages_outcome.lost)}</strong>
     " lost."
   </p>
   <Standings/>

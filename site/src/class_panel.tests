@@ -458,7 +458,7 @@ test "on a phone, all five chapters can be reached, and the longest name makes n
   // This beats the page, so that its name is in The catch too.
   longest = "W".repeat(20)
   pages = planner.plan(Puzzle { people: crowd.invent(1, 96), visible: largest.visible, goal: 3 })
-  winner = Answer(longest, largest, pages.answer().sharpened(:hobby, 0))
+  winner = Answer(longest, largest, pages.pages_blur().sharpened(:hobby, 0))
   _ = add_answers(tab, "{link_for(winner)} {link(longest, [])}")
   boxes = "html, .controls, [role=tablist], .panel, .panel :is(div, p, form)"
   expect Chapter.all.size == 5

@@ -12,9 +12,9 @@ pub type Exhibit { pub readonly outcome: Outcome, pub readonly maker: Maker }
   claim every huddle in @outcome.huddles { huddle.members.size >= @outcome.goal }
 
 pub fn Exhibit.of_plan(plan: Plan) -> Exhibit {
-  claim result.outcome == plan.puzzle.outcome(plan.answer()) and result.maker == :page
+  claim result.outcome == plan.puzzle.outcome(plan.pages_blur()) and result.maker == :page
 
-  Exhibit { outcome: plan.puzzle.outcome(plan.answer()), maker: :page }
+  Exhibit { outcome: plan.puzzle.outcome(plan.pages_blur()), maker: :page }
 }
 
 // The student's best at the same puzzle takes this one's place, if it lost less.

@@ -57,8 +57,8 @@ view Toolbar() {
     </button>
     <button
       class="small"
-      disabled={attempt.blurred == playback.plan.answer()}
-      on.click={attempt.replace_with(playback.plan.answer())}
+      disabled={attempt.blurred == playback.pages_blur}
+      on.click={attempt.replace_with(playback.pages_blur)}
     >
       "Start from the page's blur"
     </button>

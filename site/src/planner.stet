@@ -19,14 +19,15 @@ pub type Plan {
   claim every i, move in @moves { move.is_legal() and @blurs[i + 1] == @blurs[i].after(move) }
   claim not needs_more(@puzzle, @blurs[@moves.size])
 
-pub fn Plan.answer(self) -> read Blur { @blurs[@moves.size] }
+// The blur at the end of the plan, which is the one that students try to beat.
+pub fn Plan.pages_blur(self) -> read Blur { @blurs[@moves.size] }
 
 pub fn plan(puzzle: Puzzle) -> Plan {
-  // Every puzzle gets an answer.
+  // Every puzzle gets a plan.
   claim terminates
   claim never panics
   claim result.puzzle == puzzle
-  claim every huddle in gather(puzzle.people, puzzle.lens(result.answer())) {
+  claim every huddle in gather(puzzle.people, puzzle.lens(result.pages_blur())) {
     huddle.size() >= puzzle.goal
   }
 

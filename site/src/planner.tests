@@ -12,8 +12,8 @@ test "a crowd that already has company isn't blurred" {
 }
 
 test "the rarest categories go first, and those that nobody has are left alone" {
-  answer = plan(Puzzle { people: five_people(), visible: [:pet], goal: 2 }).answer()
-  expect answer.grouping(:pet).leaders == [0, 1, 1, 3, 4, 5]
+  blurred = plan(Puzzle { people: five_people(), visible: [:pet], goal: 2 }).pages_blur()
+  expect blurred.grouping(:pet).leaders == [0, 1, 1, 3, 4, 5]
 }
 
 test "age bands widen until even the oldest has company" {
@@ -21,20 +21,20 @@ test "age bands widen until even the oldest has company" {
 }
 
 test "age bands stop widening once they are wide enough" {
-  answer =
-    plan(Puzzle { people: five_people()[..3].list(), visible: [:pet, :age], goal: 3 }).answer()
-  expect answer.grouping(:age).groups() == [0, 10, 20, 30]
+  blurred =
+    plan(Puzzle { people: five_people()[..3].list(), visible: [:pet, :age], goal: 3 }).pages_blur()
+  expect blurred.grouping(:age).groups() == [0, 10, 20, 30]
 }
 
 test "every plan ends in success" (number: CrowdNumber, goal: Goal, switches: [Bool; 4]) {
   visible = Fact.all.filter(fact => switches[Int(fact)])
   puzzle = Puzzle { people: crowd.invent(number, max(12, goal) + number % 20), visible, goal }
-  expect puzzle.outcome(plan(puzzle).answer()).is_success()
+  expect puzzle.outcome(plan(puzzle).pages_blur()).is_success()
 }
 
 test "the largest crowd gets a plan for every goal" {
   puzzle = Puzzle { people: crowd.invent(1, 96), visible: Fact.all.list(), goal: each(2..21) }
-  expect puzzle.outcome(plan(puzzle).answer()).is_success()
+  expect puzzle.outcome(plan(puzzle).pages_blur()).is_success()
   expect not puzzle.outcome(Blur.exact()).is_success()
 }
 
@@ -68,7 +68,7 @@ fn endings(number: CrowdNumber, visible: List<Fact>) -> List<(Int, Int)> {
   List.filled_by(7, above => {
     puzzle = Puzzle { people: crowd.invent(number, 48), visible, goal: 2 + above }
     steps = plan(puzzle)
-    (steps.moves.size, puzzle.outcome(steps.answer()).lost)
+    (steps.moves.size, puzzle.outcome(steps.pages_blur()).lost)
   })
 }
 

@@ -1,17 +1,19 @@
-// How much of the page's plan has been shown.
+// The page's plan for the chosen puzzle, where it ends, and how much of it has been shown.
 import ./exhibit { Exhibit }
 import ./lesson
 import ./planner
 import ./setup { OfferedGoal }
 
-// Someone who's at the end stays there when they choose another size, so they can compare answers.
+// Someone who's at the end stays there when they choose another size, so they can compare blurs.
 type Position = step(Int) | end
 
 var position = Position.step(0)
 
 pub live plan = planner.plan(lesson.puzzle)
-pub live finished = Exhibit.of_plan(@plan)
-pub live answer = @finished.outcome
+pub live pages_blur = @plan.pages_blur()
+pub live pages_exhibit = Exhibit.of_plan(@plan)
+pub live pages_outcome = @pages_exhibit.outcome
+
 pub live last_step = @plan.moves.size
 pub live step = if @position is :step(number) { min(number, @last_step) } else { @last_step }
 pub live shown = @plan.blurs[@step]

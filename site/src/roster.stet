@@ -49,13 +49,13 @@ pub fn id_of(name: Name) -> Text { unicode.name_key(name) }
 
 // `plan` is the page's plan for that setup's puzzle.
 pub fn Roster.new(chosen: Setup, plan: Plan) -> Roster {
-  Roster { setup: chosen, puzzle: plan.puzzle, pages_blur: plan.answer(), entries: [] }
+  Roster { setup: chosen, puzzle: plan.puzzle, pages_blur: plan.pages_blur(), entries: [] }
 }
 
 // Takes answers by their codes, and judges them afresh, so that a save can't claim a place.
 pub fn Roster.of(chosen: Setup, plan: Plan, codes: [Text]) -> Roster {
   claim result.setup == chosen and result.puzzle == plan.puzzle
-  claim result.pages_blur == plan.answer()
+  claim result.pages_blur == plan.pages_blur()
 
   var roster = Roster(chosen, plan)
   for code in codes { _ = roster.add(Answer.read(code) else continue) }

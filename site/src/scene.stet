@@ -73,8 +73,8 @@ pub proof fn success_is_judged_by_the_chosen_size(
 pub proof fn the_catch_shows_a_success(plan: Plan, bests: Scores, list: Roster) {
   require list.puzzle == plan.puzzle
   claim if Exhibit.of_plan(plan) returns pages {
-    if pages.or_better(bests).or_top_of(list) returns winner {
-      if Chapter.leaking.outcome(plan.puzzle, winner.outcome.lens.blur) returns shown {
+    if pages.or_better(bests).or_top_of(list) returns held_up {
+      if Chapter.leaking.outcome(plan.puzzle, held_up.outcome.lens.blur) returns shown {
         every huddle in shown.huddles { huddle.members.size >= plan.puzzle.goal }
       }
     }

@@ -13,15 +13,13 @@ live saved =
   storage.slot("best-blurs", Map<Text, Blur>(), area: :tab, on.outside_change: read_saved())
 
 // Judging every saved blur takes a while, so this doesn't follow the page's own saves.
-var bests: Scores = Scores.of(@saved.value)
+pub var bests: Scores = Scores.of(@saved.value)
 
 fn read_saved() { @bests = Scores.of(@saved.value) }
 
-live best = @bests.best_against(playback.answer)
-live is_pages_own = attempt.outcome.shows_blur(playback.plan.answer())
-
-// The student's best if it beats the page, and otherwise the page's own blur.
-pub live winner = playback.finished.or_better(@bests)
+live best = @bests.best_against(playback.pages_outcome)
+live is_pages_own = attempt.outcome.shows_blur(playback.pages_blur)
+live is_ahead = playback.pages_exhibit.or_better(@bests).maker == :student
 
 // Unless the page's own blur is showing, this speaks of the student's best, since the blur that's
 // showing may have failed.
@@ -46,16 +44,16 @@ pub view Scoreboard() {
   task keep_score {
     restart on attempt.outcome
 
-    @bests.note(attempt.outcome, playback.answer)
+    @bests.note(attempt.outcome, playback.pages_outcome)
     if @best == attempt.outcome {
       (code, blurred) = (lesson.code, attempt.blurred)
       @saved.change(it => it[code] = copy blurred)
     }
   }
 
-  <div class="scoreboard" class.is-ahead={@winner.maker == :student}>
+  <div class="scoreboard" class.is-ahead={@is_ahead}>
     <Icon name={icons.trophy}/>
-    <span role="status">{standing(@best?.lost, playback.answer.lost, @is_pages_own)}</span>
+    <span role="status">{standing(@best?.lost, playback.pages_outcome.lost, @is_pages_own)}</span>
     if @best is some(best) and best.lens.blur != attempt.blurred {
       <button
         class="link"

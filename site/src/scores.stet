@@ -30,7 +30,7 @@ fn is_same_puzzle(a: Outcome, b: Outcome) -> Bool {
   a.goal == b.goal and a.lens.visible == b.lens.visible and a.people == b.people
 }
 
-// Returns the best so far at a puzzle, given the page's own answer to it.
+// Returns the best so far at a puzzle, given how the page's own blur fares at it.
 pub fn Scores.best_against(self, pages: Outcome) -> Outcome? {
   // A score never comes from a failure, or from an easier puzzle.
   claim if result is some(best) {
