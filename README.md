@@ -82,9 +82,9 @@ These rules are proved, except where one says that a part is only tested. The pr
 
 - **People share a huddle exactly when all their visible facts match,** as those are blurred. Everyone is in just one huddle, nobody is counted twice, and switching a fact on never joins two huddles (huddles.stet).
 - **Blurring a fact never splits a huddle,** or leaves anyone with less company (huddles.stet). An age band never has a gap, and combining or cutting changes no other group (blur.stet). The scissors, a cut, going back to another blur, and choosing a smaller size can split a huddle, since they take blur away.
-- **The headline declares success only when every huddle has the chosen size,** and in Blur, Your turn and The class it always does then (scene.stet). After a success, nobody's visible facts fit them alone (puzzle.stet).
+- **The headline declares success only when every huddle has the chosen size,** and in Blur, Your turn and The class it always does then (chapters.stet). After a success, nobody's visible facts fit them alone (puzzle.stet).
 - **Success always comes with the words "It doesn't guarantee anonymity."** No headline says "anonymous", "anonymity", "safe", "private" or "protect", and the line under it names anonymity only in that caveat. A leak that misses is put down to luck, and never called a success (verdict.stet).
-- **The headline's numbers are exact:** how many are alone, how many need more company, how many a leak gives away, and the size in a success (verdict.stet). The catch sounds its alarm just when the leak gives someone away (scene.stet).
+- **The headline's numbers are exact:** how many are alone, how many need more company, how many a leak gives away, and the size in a success (verdict.stet). The catch sounds its alarm just when the leak gives someone away (chapters.stet).
 - **A lesson's size is one of the ten, and never larger than its crowd,** whatever a link or a save holds. A size is refused just when the crowd is smaller than it. Resizing the crowd keeps the size if it fits, and otherwise gives the largest that does (setup.stet). Which buttons are disabled, and that a link with a bad size opens the usual crowd, are only tested.
 - **A lesson's link gives the same crowd, facts and size whatever follows it,** unless that begins with an English letter, a digit or a hyphen. A code that's read gives its own three numbers and exactly its facts, and has no other part (setup.stet). That one with repeated or reordered facts is read, and that a damaged link says so, are only tested.
 - **The page's plan always finishes, with every huddle at the chosen size,** for any crowd of up to 96 that has that many people. It starts from the exact facts, only ever blurs, and stops at its first success (planner.stet).
@@ -92,10 +92,10 @@ These rules are proved, except where one says that a part is only tested. The pr
 - **The meter's figure is the share of differences that blurring has hidden,** rounded up to a tenth of a percent. Two people who differ in one visible fact make one difference. It's 0 for exact facts, is above 0 once any difference is hidden, and never falls as facts are blurred (detail.stet, against a separate count in pairs.stet).
 - **A student's best is never the page's own blur,** even if a save holds that. Of their other successes with the same people, facts and size, it's the one that lost least, or the earlier in a tie. Work on another puzzle never changes it (scores.stet). That every attempt in Your turn is scored, and that a reload keeps the best, are only tested.
 - **An answer's link gives back the same name, puzzle and blur,** whatever follows it. One that's cut short is never read as an answer. Facts that are switched off leave no trace in it (answer.stet). Finding the links in a chat, counting the damaged ones, and noticing one that's altered are only tested.
-- **An answer has the same huddles, headline and meter in The class as in Your turn** (scene.stet). That the huddles are drawn in the same order is only tested.
+- **An answer has the same huddles, headline and meter in The class as in Your turn** (chapters.stet). That the huddles are drawn in the same order is only tested.
 - **Whatever a link or a save holds, an answer has a place just when every huddle has the chosen size and it isn't the page's own blur.** Its place is one more than the number of placed answers that lost less, and it's never listed under one that lost more or has no place (roster.stet). The alphabetical order is only tested.
 - **A list has at most 60 rows, one to a name, all for its own puzzle.** A new answer takes its name's row, unless the old one has a place and the new one has none or loses no less. Adding or removing an answer changes no other name's answer (roster.stet). Which spellings count as one name is only tested.
-- **The catch shows the blur that lost least, of the page's, the student's best and the placed answers.** It's proved that every huddle in it has the chosen size, and that one blur replaces another just when it lost less (exhibit.stet, scene.stet). That all three are compared, who wins a tie, and the words that say whose blur it is, are only tested.
+- **The catch shows the blur that lost least, of the page's, the student's best and the placed answers.** It's proved that every huddle in it has the chosen size, and that one blur replaces another just when it lost less (exhibit.stet, chapters.stet). That all three are compared, who wins a tie, and the words that say whose blur it is, are only tested.
 - **A leak gives away just those whom its story says:** whoever has their huddle's only sweater of a color, or everyone in a huddle that agrees on the secret (leaks.stet).
 
 ## Where the proofs stop
@@ -107,11 +107,11 @@ These rules are proved, except where one says that a part is only tested. The pr
 
 ## What's only tested
 
-- That each chapter judges the chosen crowd, facts and size. The tested claims in chapters.stet check it after each event of every page test.
+- That each chapter judges the chosen crowd, facts and size. The tested claims in scene.stet check it after each event of every page test.
 - That the other prose promises no anonymity. promises.tests searches the source and the styles for words such as "anonymous", "safe" and "guarantee", outside three disclaimers. A promise in other words would get past it, except in a verdict, each kind of which verdict.tests reads in full.
-- Your turn's rugs, faces, headline, meter and scoreboard, against a plain model, on generated crowds, presses and reloads and on one crowd of 96 (chapters.tests, model.tests). The model is told where the page's plan ends. Blur and The catch are read back on generated crowds too.
+- Your turn's rugs, faces, headline, meter and scoreboard, against a plain model, on generated crowds, presses and reloads and on one crowd of 96 (scene.tests, model.tests). The model is told where the page's plan ends. Blur and The catch are read back on generated crowds too.
 - That adding, showing or removing answers leaves your own blur and your best alone (class_panel.tests, class_list.tests).
-- The list against a plain one, on generated answers and removals (roster.tests). That a link opens on the scene that its student saw, on generated crowds and presses (chapters.tests).
+- The list against a plain one, on generated answers and removals (roster.tests). That a link opens on the scene that its student saw, on generated crowds and presses (scene.tests).
 - What a name may be, for every code point and for generated stacks of accents (answer.tests). That rule is checked on every name that's typed, or read from a link or a save.
 - That names stay plain text, out of the headline, and apart from the words around them (names.tests), and that thousands of the largest are read promptly (report.tests).
 - What the page says of a pasted text, that a blank one changes nothing, why a row has no place, and which row shows.

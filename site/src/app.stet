@@ -2,14 +2,10 @@ import site
 import widgets/toasts
 import widgets/tooltips
 import ./appendix { Appendix }
-import ./chapters
 import ./controls { Controls }
 import ./crowd { Looks }
 import ./face { Face }
-import ./following { FollowedCard }
-import ./meter { Meter }
-import ./playback
-import ./stage { Stage }
+import ./scene { Scene }
 
 const config = site.Config { base: "./" }
 
@@ -45,23 +41,4 @@ view Masthead() {
       <p>"How ordinary facts give people away"</p>
     </hgroup>
   </header>
-}
-
-view Scene() {
-  live leak = if chapters.current == :leaking { some(chapters.leak) } else { none }
-  live to_beat = if chapters.current is :by_hand | :comparing {
-    some(playback.pages_outcome.lost)
-  } else {
-    none
-  }
-
-  <section id="scene" class="scene" aria-label="The crowd">
-    <div class="verdict is-{chapters.said.tone.name}" role="status">
-      <h2>{chapters.said.headline}</h2>
-      <p>{chapters.said.detail}</p>
-    </div>
-    <Stage outcome={chapters.outcome} leak={@leak}/>
-    <FollowedCard outcome={chapters.outcome}/>
-    if chapters.current != :revealing { <Meter lost={chapters.outcome.lost} to_beat={@to_beat}/> }
-  </section>
 }

@@ -1,9 +1,9 @@
 import test_tabs { css, open_tab, role, wait }
+import ./chapters { Chapter }
 import ./reading {
   count_hiding, count_huddles, drawn_with, headline, huddle_labels, move_mouse, open_twelve,
   press_all,
 }
-import ./scene { Chapter }
 
 with test_tabs
 
@@ -42,11 +42,11 @@ test "on a phone, the page fits and the switches stay put as the crowd splits" {
   set_time_limit(120s)
   tab = open_tab("/")
   tab.resize(360, 740)
-  scene = tab.bounding_box(css(".scene"))
+  at_first = tab.bounding_box(css(".scene"))
   for fact in ["Neighborhood", "Pet", "Hobby", "Age"] { tab.click(fact) }
   for chapter in Chapter.all {
     tab.click(chapter.title)
-    expect tab.bounding_box(css(".scene")).height == scene.height
+    expect tab.bounding_box(css(".scene")).height == at_first.height
     expect not tab.overflows_horizontally(css("html"))
   }
 }

@@ -1,8 +1,8 @@
 // What's under the lesson: notes for the teacher, and the records.
 import icons { Icon }
 import storage
-import ./chapters
 import ./records { Records }
+import ./scene
 
 pub view Appendix() {
   // A reload scrolls back to where the reader was, so the records have to be there still.
@@ -39,7 +39,7 @@ pub view Appendix() {
       </section>
     </div>
     if @shows_records {
-      <div class="card stack"><Records outcome={chapters.outcome}/></div>
+      <div class="card stack"><Records outcome={scene.outcome}/></div>
     }
   </div>
 }

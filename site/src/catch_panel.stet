@@ -1,13 +1,13 @@
 // The controls for the last chapter, which shows why company isn't anonymity.
-import ./chapters
 import ./goal_picker { GoalPicker }
 import ./leaks { Leak }
+import ./scene
 
 pub view CatchPanel() {
   <GoalPicker/>
   <p class="introduction">
     "This is "
-    match chapters.exhibit.maker {
+    match scene.exhibit.maker {
       :page => "the page's"
       :student => "your best"
       :classmate(name) => { <bdi>{name}</bdi>"'s" }
@@ -20,8 +20,8 @@ pub view CatchPanel() {
         type="radio"
         name="leak"
         aria-label={leak.title}
-        checked={leak == chapters.leak}
-        on.change={chapters.show_leak(leak)}
+        checked={leak == scene.leak}
+        on.change={scene.show_leak(leak)}
       />
       <span><strong>{leak.title}</strong>{leak.story}</span>
     </label>

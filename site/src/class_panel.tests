@@ -1,5 +1,6 @@
 import json
 import test_tabs { BrowserTab, css, open_tab, wait }
+import ./chapters { Chapter }
 import ./crowd
 import ./examples { banded_answer, blur_from, forged_code, link_for, signed }
 import ./facts { Fact }
@@ -9,7 +10,6 @@ import ./reading {
   add_answers, address_in, band_ages, band_the_twelve, class_rows, hand_in, headline, huddle_labels,
   meter, press_all, report_text, whose,
 }
-import ./scene { Chapter }
 import ./setup { Setup }
 
 with test_tabs

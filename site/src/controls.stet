@@ -3,12 +3,12 @@ import icons { Icon }
 import widgets/tabs
 import ./blur_panel { BlurPanel }
 import ./catch_panel { CatchPanel }
-import ./chapters
+import ./chapters { Chapter }
 import ./class_panel { ClassPanel }
 import ./hand_panel { HandPanel }
 import ./lesson
 import ./reveal_panel { RevealPanel }
-import ./scene { Chapter }
+import ./scene
 
 pub view Controls() {
   <section class="controls" aria-label="Controls">
@@ -16,23 +16,22 @@ pub view Controls() {
       id="chapters"
       aria-label="Chapters"
       items={Chapter.all}
-      selected={chapters.current}
-      on.select={chapters.open(value)}
+      selected={scene.chapter}
+      on.select={scene.open(value)}
     >
       view label(chapter) { {chapter.title} }
     </tabs.Tabs>
     <tabs.Panel id="chapters" class="panel">
-      match chapters.current {
+      match scene.chapter {
         :revealing => <RevealPanel/>
         _ if lesson.visible.is_empty() => <NoFacts/>
-        :blurring => <BlurPanel outcome={chapters.outcome}/>
+        :blurring => <BlurPanel outcome={scene.outcome}/>
         :by_hand => <HandPanel/>
-        :comparing => <ClassPanel outcome={chapters.outcome}/>
+        :comparing => <ClassPanel outcome={scene.outcome}/>
         :leaking => <CatchPanel/>
       }
-      if not lesson.visible.is_empty()
-          and Chapter.all.get(Int(chapters.current) + 1) is some(next) {
-        <button on.click={chapters.open(next)}>
+      if not lesson.visible.is_empty() and Chapter.all.get(Int(scene.chapter) + 1) is some(next) {
+        <button on.click={scene.open(next)}>
           {next.invitation}<Icon name={icons.arrow_right}/>
         </button>
       }

@@ -1,6 +1,6 @@
 import test_tabs { BrowserTab, css, open_tab, wait }
+import ./chapters { Chapter }
 import ./reading { open_twelve, press_all }
-import ./scene { Chapter }
 
 with test_tabs
 

@@ -1,9 +1,9 @@
 // A name is a stranger's text, so wherever it shows it has to be set apart from the page's words.
 import test_tabs { BrowserTab, css, open_tab }
 import ./answer { name_from }
+import ./chapters { Chapter }
 import ./examples { banded_answer, link_for }
 import ./reading { add_answers }
-import ./scene { Chapter }
 
 with test_tabs
 

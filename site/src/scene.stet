@@ -1,106 +1,71 @@
-// The lesson's chapters, and how each one judges the blur that it shows.
-import ./answer { Answer, Name }
+// The scene beside the controls: which chapter is open, and the crowd as that chapter blurs it.
+import ./attempt
 import ./blur { Blur }
-import ./detail
-import ./exhibit { Exhibit }
-import ./huddles { gather }
+import ./chapters { Chapter }
+import ./class_list
+import ./following { FollowedCard }
 import ./leaks { Leak }
-import ./planner { Plan }
-import ./puzzle { Outcome, Puzzle, smallest_goal }
-import ./roster { Roster }
-import ./scores { Scores }
-import ./setup { Setup }
-import ./verdict { Verdict }
+import ./lesson
+import ./meter { Meter }
+import ./playback
+import ./scoreboard
+import ./stage { Stage }
 
-pub table Chapter | title: Str  | invitation: Str {
-  revealing       | "Reveal"    | "Reveal the facts"
-  blurring        | "Blur"      | "Next: blur the facts"
-  by_hand         | "Your turn" | "Next: try it by hand"
-  comparing       | "The class" | "Next: compare the class's answers"
-  leaking         | "The catch" | "Next: find the catch"
+pub var chapter: Chapter = if lesson.opened is none { :revealing } else { :comparing }
+pub var leak = Leak.sweater
+
+// The blur that the catch holds up.
+pub live exhibit = playback.pages_exhibit.or_better(scoreboard.bests).or_top_of(class_list.list)
+
+live blurred = match @chapter {
+  :revealing => Blur.exact()
+  :blurring => playback.shown
+  :by_hand => attempt.blurred
+  :comparing => class_list.blurred
+  :leaking => @exhibit.outcome.lens.blur
 }
 
-pub fn Chapter.outcome(self, chosen: Puzzle, blurred: Blur) -> Outcome {
-  claim terminates
-  claim never panics except [detail.lost, prelude.Slice.sum]  // Those do the meter's arithmetic.
-  claim result.people == chosen.people
-  claim result.lens.visible == chosen.visible and result.lens.blur == blurred
-  claim result.goal == if self == :revealing { 2 } else { chosen.goal }
+pub live outcome = @chapter.outcome(lesson.puzzle, @blurred)
+live said = @chapter.judge(@outcome, @leak)
 
-  // No size has been chosen yet, so anyone with company is content.
-  if self == :revealing {
-    return Puzzle { ..chosen, goal: smallest_goal }.outcome(blurred)
-  }
+// No proof can follow a live value, so these are tried after each event of every page test.
+tested claim @outcome.people == lesson.people and @outcome.lens.visible == lesson.visible
+tested claim if @chapter != :revealing { @outcome.goal == lesson.goal }
+tested claim if @chapter == :by_hand { @outcome == attempt.outcome }
 
-  chosen.outcome(blurred)
+tested claim if @chapter == :leaking { @outcome == @exhibit.outcome }
+
+tested claim if @chapter == :comparing and class_list.shown is some(shown) {
+  shown.setup == lesson.chosen and @outcome.lens.blur == shown.blur
 }
 
-pub fn Chapter.judge(self, outcome: Outcome, leak: Leak) -> Verdict {
-  claim terminates
-  claim never panics
-
-  // The catch never says that a leak misses while it gives someone away.
-  claim if self == :leaking {
-    (result.tone == :alarmed) == (leak.count_given_away(outcome.huddles) > 0)
-  }
-
-  match self {
-    :revealing => verdict.on_revealing(outcome)
-    :blurring | :by_hand | :comparing => verdict.on_blurring(outcome)
-    :leaking => verdict.on_leaking(outcome, leak)
-  }
+tested claim if @said.tone == :success {
+  every huddle in @outcome.huddles { huddle.size() >= lesson.goal }
 }
 
-// This goes all the way from what the teacher chose to what the headline says.
-pub proof fn success_is_judged_by_the_chosen_size(
-  chapter: Chapter,
-  chosen: Puzzle,
-  blurred: Blur,
-  leak: Leak,
-) {
-  spec is_met = every huddle in gather(chosen.people, chosen.lens(blurred)) {
-    huddle.size() >= chosen.goal
-  }
+pub fn show_leak(chosen: Leak) { @leak = chosen }
 
-  claim if chapter.outcome(chosen, blurred) returns shown {
-    if chapter.judge(shown, leak) returns said {
-      (said.tone == :success) == (is_met and chapter is :blurring | :by_hand | :comparing)
-    }
-  }
+pub fn open(chosen: Chapter) {
+  if chosen == :revealing { playback.rewind() }
+  attempt.drop_pick()
+  @chapter = chosen
 }
 
-// The last chapter says that every huddle is large enough, whoever's blur it shows.
-pub proof fn the_catch_shows_a_success(plan: Plan, bests: Scores, list: Roster) {
-  require list.puzzle == plan.puzzle
-  claim if Exhibit.of_plan(plan) returns pages {
-    if pages.or_better(bests).or_top_of(list) returns held_up {
-      if Chapter.leaking.outcome(plan.puzzle, held_up.outcome.lens.blur) returns shown {
-        every huddle in shown.huddles { huddle.members.size >= plan.puzzle.goal }
-      }
-    }
-  }
-}
-
-// An answer leaves out the facts that are switched off, and that changes nothing in the scene.
-pub proof fn the_class_shows_what_the_student_saw(
-  name: Name,
-  chosen: Setup,
-  asked: Puzzle,
-  blurred: Blur,
-  leak: Leak,
-) {
-  require asked.visible == chosen.visible
-  claim if Chapter.by_hand.outcome(asked, blurred) returns students {
-    if Chapter.comparing.outcome(asked, Answer(name, chosen, blurred).blur) returns teachers {
-      (every huddle in students.huddles { teachers.huddles.has(huddle) })
-        and (every huddle in teachers.huddles { students.huddles.has(huddle) })
-        and teachers.lost == students.lost
-        and Chapter.comparing.judge(teachers, leak) == Chapter.by_hand.judge(students, leak)
-    }
+pub view Scene() {
+  live shown_leak = if @chapter == :leaking { some(@leak) } else { none }
+  live to_beat = if @chapter is :by_hand | :comparing {
+    some(playback.pages_outcome.lost)
+  } else {
+    none
   }
 
-  (own, handed) = (asked.lens(blurred), asked.lens(Answer(name, chosen, blurred).blur))
-  huddles.same_view_same_huddles(asked.people, own, handed, asked.goal)
-  huddles.same_view_same_huddles(asked.people, handed, own, 2)
-  detail.same_view_same_loss(asked.people, own, handed)
+  <section id="scene" class="scene" aria-label="The crowd">
+    <div class="verdict is-{@said.tone.name}" role="status">
+      <h2>{@said.headline}</h2>
+      <p>{@said.detail}</p>
+    </div>
+    <Stage outcome={@outcome} leak={@shown_leak}/>
+    <FollowedCard outcome={@outcome}/>
+    if @chapter != :revealing { <Meter lost={@outcome.lost} to_beat={@to_beat}/> }
+  </section>
 }
