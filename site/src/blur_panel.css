@@ -1,12 +1,3 @@
 .player { display: flex; gap: 0.4rem }
 .player .primary { flex: 1 }
 .narration { min-height: 2lh }
-.legend { display: flex; flex-wrap: wrap; gap: 4px; margin: 0; padding: 0; list-style: none }
-.legend li {
-  margin: 0;
-  padding: 0.1rem 0.4rem;
-  border-radius: 7px;
-  background: var(--fact-tint);
-  color: var(--fact-ink);
-  font-size: 0.85rem;
-}

@@ -1,7 +1,7 @@
 // The controls for the second chapter, in which the page blurs the facts a step at a time.
 import icons { Icon }
 import ./goal_picker { GoalPicker }
-import ./meter { FactCard }
+import ./legend { Legend }
 import ./playback
 import ./puzzle { Outcome }
 import ./wording
@@ -15,22 +15,7 @@ pub view BlurPanel(outcome: Outcome) {
   } else {
     <Player/>
   }
-  <Groups outcome={outcome}/>
-}
-
-// Spells out the groups and bands of each fact that's switched on.
-pub view Groups(outcome: Outcome) {
-  <div class="fact-cards">
-    for fact in outcome.lens.visible {
-      <FactCard fact={fact} outcome={outcome}>
-        <ul class="legend">
-          for group in outcome.lens.blur.grouping(fact).groups() {
-            <li>{wording.legend(outcome.lens.blur, fact, group)}</li>
-          }
-        </ul>
-      </FactCard>
-    }
-  </div>
+  <Legend outcome={outcome}/>
 }
 
 view Player() {

@@ -4,10 +4,10 @@ import icons { Icon }
 import unicode
 import extra/data_table
 import ./answer { Answer, Name }
-import ./blur_panel { Groups }
 import ./class_list
 import ./detail { percent }
 import ./goal_picker { GoalPicker }
+import ./legend { Legend }
 import ./lesson
 import ./playback
 import ./puzzle { Outcome }
@@ -41,7 +41,7 @@ pub view ClassPanel(outcome: Outcome) {
       "This is the page's blur."
     }
   </p>
-  <Groups outcome={outcome}/>
+  <Legend outcome={outcome}/>
 }
 
 view Inbox() {

@@ -5,10 +5,10 @@ import ./blur_panel { BlurPanel }
 import ./catch_panel { CatchPanel }
 import ./chapters { Chapter }
 import ./class_panel { ClassPanel }
-import ./hand_panel { HandPanel }
 import ./lesson
 import ./reveal_panel { RevealPanel }
 import ./scene
+import ./your_turn_panel { YourTurnPanel }
 
 pub view Controls() {
   <section class="controls" aria-label="Controls">
@@ -26,7 +26,7 @@ pub view Controls() {
         :revealing => <RevealPanel/>
         _ if lesson.visible.is_empty() => <NoFacts/>
         :blurring => <BlurPanel outcome={scene.outcome}/>
-        :by_hand => <HandPanel/>
+        :by_hand => <YourTurnPanel/>
         :comparing => <ClassPanel outcome={scene.outcome}/>
         :leaking => <CatchPanel/>
       }

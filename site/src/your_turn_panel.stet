@@ -10,7 +10,7 @@ import ./meter { FactCard }
 import ./playback
 import ./scoreboard { Scoreboard }
 
-pub view HandPanel() {
+pub view YourTurnPanel() {
   <GoalPicker/>
   <Scoreboard/>
   <Toolbar/>
