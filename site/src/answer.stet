@@ -1,46 +1,17 @@
 // An answer that a student hands in, and how it's written in a link. README.md gives the form.
 import codec
 import crc
-import unicode
 import ./blur { Blur }
 import ./facts { Fact }
 import ./grouping { Grouping }
+import ./names { Name }
 import ./setup { Setup }
-
-pub const longest_name = 20
-
-// This is for each character. A browser can take minutes to lay out one that has many thousands.
-const most_code_points = 16
 
 // The link's query parameter. It's an odd word, so that other sites' links aren't taken for ours.
 pub const parameter = "handin"
 
 // These stand for the values of a fact, of which age has the most.
 const symbols = "0123456789abcdefghijklmnopqrstuvwxyzABCD"
-
-pub type Name = Text where flaw_in(it) is none and unicode.trim(it) == it
-
-// Why a text is refused as a name.
-pub table Flaw | reason: Str {
-  blank        | "That has nothing to read."
-  turning      | "That has a hidden mark that changes the direction of text."
-  overbuilt    | "One character has too many accents or other parts."
-  too_long     | "That's too long."
-}
-
-pub fn flaw_in(name: Str) -> Flaw? {
-  if name.chars.all(shows_nothing) { return :blank }
-  if name.chars.any(c => c is '\u{202a}'..='\u{202e}' | '\u{2066}'..='\u{2069}') { return :turning }
-  if unicode.graphemes(name).any(seen => seen.char_count() > most_code_points) { return :overbuilt }
-  if unicode.grapheme_count(name) > longest_name { return :too_long }
-  none
-}
-
-fn shows_nothing(c: Char) -> Bool {
-  c.is_space() or unicode.category(c) == :control or unicode.is_default_ignorable(c)
-}
-
-pub fn name_from(typed: Str) -> Name? { Name.of(unicode.trim(typed)) }
 
 // It has no score, so whoever reads it has to judge it afresh.
 pub type Answer { pub readonly name: Name, pub readonly setup: Setup, pub readonly blur: Blur }
@@ -74,7 +45,7 @@ pub fn Answer.read(text: Str) -> Answer? {
   name_bytes = try codec.from_hex((try after_blur).cut('.').0)
   chosen = try Setup.read(puzzle_part)
   blurred = try read_blur(blur_part, chosen.visible)
-  found = Answer(try name_from(try name_bytes.utf8()), chosen, blurred)
+  found = Answer(try Name.of(try name_bytes.utf8()), chosen, blurred)
 
   // This tests the checksum, and refuses whatever else the page wouldn't have written.
   if text.starts_with(found.code()) { found } else { none }

@@ -1,10 +1,11 @@
 // The lesson's chapters, and how each one judges the blur that it shows.
-import ./answer { Answer, Name }
+import ./answer { Answer }
 import ./blur { Blur }
 import ./detail
 import ./exhibit { Exhibit }
 import ./huddles { gather }
 import ./leaks { Leak }
+import ./names { Name }
 import ./planner { Plan }
 import ./puzzle { Outcome, Puzzle, smallest_goal }
 import ./roster { Roster }

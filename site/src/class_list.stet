@@ -4,9 +4,10 @@ import storage
 import widgets/toasts
 import ./answer { Answer }
 import ./lesson
+import ./names { id_of }
 import ./playback
 import ./report { Report }
-import ./roster { Fate, Roster, id_of }
+import ./roster { Fate, Roster }
 
 // The answers' codes, under each setup's code.
 data Saved { lists: Map<Text, List<Text>> = Map() }

@@ -3,12 +3,13 @@ import fields
 import icons { Icon }
 import unicode
 import extra/data_table
-import ./answer { Answer, Name }
+import ./answer { Answer }
 import ./class_list
 import ./detail { percent }
 import ./goal_picker { GoalPicker }
 import ./legend { Legend }
 import ./lesson
+import ./names { Name }
 import ./playback
 import ./puzzle { Outcome }
 import ./report { Report }

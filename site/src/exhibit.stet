@@ -1,5 +1,5 @@
 // The blur that the last chapter holds up, to show that even a success can leak.
-import ./answer { Name }
+import ./names { Name }
 import ./planner { Plan }
 import ./puzzle { Outcome }
 import ./roster { Roster }

@@ -1,11 +1,11 @@
 // Asks for a student's name, and gives them a link to their answer.
 import icons { Icon }
-import unicode
 import widgets/dialog
 import widgets/toasts
-import ./answer { Answer, flaw_in, longest_name, name_from }
+import ./answer { Answer }
 import ./attempt
 import ./lesson
+import ./names { longest_name }
 
 // A browser lays a field's text out before the page hears of it, and 100,000 accents take it 20
 // seconds. So the field holds this many UTF-16 units, where a name has at most 640.
@@ -20,9 +20,10 @@ pub view HandIn() {
 
 view HandInDialog(on.close) {
   var typed = ""
+  live judged = names.judge(@typed)
   live link =
-    name_from(@typed).map(name => lesson.link_to(Answer(name, lesson.chosen, attempt.blurred)))
-  live flaw = if @typed.is_empty() { none } else { flaw_in(unicode.trim(@typed)) }
+    @judged.name().map(name => lesson.link_to(Answer(name, lesson.chosen, attempt.blurred)))
+  live flaw = if @judged is :refused(flaw) and not @typed.is_empty() { some(flaw) } else { none }
 
   <dialog.Dialog aria-labelledby="hand-in-title" on.close={on.close()}>
     <form on.submit={if @link is some(link) { copy_link(link) }}>

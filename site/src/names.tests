@@ -1,58 +1,45 @@
-// A name is a stranger's text, so wherever it shows it has to be set apart from the page's words.
-import test_tabs { BrowserTab, css, open_tab }
-import ./answer { name_from }
-import ./chapters { Chapter }
-import ./examples { banded_answer, link_for }
-import ./reading { add_answers }
+import ./answer { Answer }
+import ./examples { forged_code }
 
-with test_tabs
-
-// A <bdi> keeps a name's direction to itself, and style.css keeps its accents on its own line.
-fn count_apart(tab: BrowserTab, part: Str) -> Int {
-  tab.texts(css("bdi")).sum(text => text.count(part))
+test "a name has 1 to 20 characters, as a reader counts them" {
+  expect judge(each("", "   ", "\u{a0}\u{3000}", "W".repeat(21))).name() is none
+  longest = each("W", "e\u{308}", "🇳🇿").repeat(20)
+  expect judge("  {longest} ").name() == longest
 }
 
-fn count_shown(tab: BrowserTab, part: Str) -> Int { tab.texts(css("body"))[0].count(part) }
-
-table Piece          | text: Str {
-  hebrew             | "ש"
-  arabic             | "ع"
-  digit              | "7"
-  bracket            | "("
-  right_to_left_mark | "\u{200f}"
-  override           | "\u{202e}"
-  end_of_isolate     | "\u{2069}"
+// These are Unicode's White_Space, Cc and Default_Ignorable_Code_Point, written out.
+table is_blank_point(point: Int) -> Bool {
+  0..=0x20 or 0x7f..=0xa0 or 0xad or 0x34f or 0x61c or 0x115f..=0x1160 or 0x1680 => true
+  0x17b4..=0x17b5 or 0x180b..=0x180f or 0x2000..=0x200f or 0x2028..=0x202f => true
+  0x205f..=0x206f or 0x3000 or 0x3164 or 0xfe00..=0xfe0f or 0xfeff or 0xffa0 => true
+  0xfff0..=0xfff8 or 0x1bca0..=0x1bca3 or 0x1d173..=0x1d17a or 0xe0000..=0xe0fff => true
+  else => false
 }
 
-test "in every chapter, a name that's taken shows only where it can't turn the words around it" (
-  pieces: List<Piece>,
+test "any code point may be in a name unless it turns text, and may be one unless it shows nothing" {
+  set_time_limit(120s)
+  for point in 0..=0x10ffff {
+    c = Char.of(u32(point)) else continue
+    expect (judge("A{c}B").name() is none) == (point is 0x202a..=0x202e | 0x2066..=0x2069)
+    expect (judge("{c}\u{200b}{c}").name() is none) == is_blank_point(point)
+  }
+}
+
+table Mark | text: Str {
+  above    | "\u{301}"
+  below    | "\u{316}"
+  joiner   | "\u{200d}"
+  selector | "\u{fe0f}"
+  tag      | "\u{e0067}"
+}
+
+type MarkCount = Int where 0 <= it <= 17
+
+test "a link is read just if its name has 1 to 20 characters, of at most 16 code points each" (
+  characters: List<(Mark, MarkCount)>,
 ) {
-  set_time_limit(120s)
-  name = name_from("Qq" + pieces.map(piece => piece.text).join("")) else "Qqש"
-  tab = open_tab(link_for(banded_answer(name, [45])))
-  _ = add_answers(tab, link_for(banded_answer(name, [45], goal: 4)))
-  expect count_shown(tab, "Qq") == 3 and count_apart(tab, "Qq") == 3
-  for chapter in Chapter.all {
-    tab.click(chapter.title)
-    expect count_apart(tab, "Qq") == count_shown(tab, "Qq")
-  }
-
-  expect count_shown(tab, "Qq") == 1
-}
-
-test "in a real browser, the report's names stay in order, and no name breaks a sentence up" {
-  set_time_limit(120s)
-  tab = open_tab(link_for(banded_answer("Ada", [])))
-  one_line = tab.bounding_box(css(".whose")).height
-  tab.visit(link_for(banded_answer("א\n\n\nב", [45])))
-  expect tab.bounding_box(css(".whose")).height < 1.5 * one_line
-
-  links = List.filled_by(58, i => link_for(banded_answer("No. {i}", [])))
-    + ["ש", "ع", "7"].map(name => link_for(banded_answer(name, [])))
-  expect add_answers(tab, links.join(" ")).ends_with("since a list holds 60: ש, ع and 7.")
-  boxes = tab.bounding_boxes(css(".report bdi"))
-  expect boxes.size == 3
-  for i in 1..3 {
-    expect boxes[i - 1].x < boxes[i].x or boxes[i - 1].y + boxes[i - 1].height / 2.0 < boxes[i].y
-  }
+  name = characters.map(((mark, count)) => "Z" + mark.text.repeat(count)).join("")
+  is_good = 1 <= characters.size <= 20 and characters.all(((_, count)) => 1 + count <= 16)
+  expect (judge(name).name() is not none) == is_good
+  expect Answer.read(forged_code(name))?.name == judge(name).name()
 }

@@ -1,6 +1,7 @@
 // Adds the answers in a pasted text to a list, and says what became of them.
-import ./answer { Name, find_answers }
-import ./roster { Roster, id_of }
+import ./answer { find_answers }
+import ./names { Name, id_of }
+import ./roster { Roster }
 
 // `read` counts the answers to the list's own puzzle, whether or not they got a row. Names are
 // kept by their ids, so that each is given once.

@@ -1,17 +1,17 @@
 // The class's answers to one puzzle, and how they rank.
-import unicode
 import extra/text_order
-import ./answer { Answer, Name }
+import ./answer { Answer }
 import ./blur { Blur }
 import ./detail
 import ./huddles { gather }
+import ./names { id_of }
 import ./planner { Plan }
 import ./puzzle { Outcome, Puzzle }
 import ./setup { Setup }
 
 pub const most_names = 60
 
-// An answer, and how it fared. Names that differ only in capitals have the same `id`.
+// An answer, under its name's id, and how it fared.
 pub data Entry { id: Text, answer: Answer, outcome: Outcome }
 
 pub data Row { entry: Entry, place: Int? }
@@ -44,8 +44,6 @@ pub spec fn Roster.deserves_place(self, blurred: Blur) -> Bool {
 
 // What became of an answer. It's `outdone` if its name's earlier answer keeps the row.
 pub type Fate = listed | outdone | no_room | other_puzzle
-
-pub fn id_of(name: Name) -> Text { unicode.name_key(name) }
 
 // `plan` is the page's plan for that setup's puzzle.
 pub fn Roster.new(chosen: Setup, plan: Plan) -> Roster {

@@ -1,0 +1,58 @@
+// A name is a stranger's text, so wherever it shows it has to be set apart from the page's words.
+import test_tabs { BrowserTab, css, open_tab }
+import ./chapters { Chapter }
+import ./examples { banded_answer, link_for }
+import ./names
+import ./reading { add_answers }
+
+with test_tabs
+
+// A <bdi> keeps a name's direction to itself, and style.css keeps its accents on its own line.
+fn count_apart(tab: BrowserTab, part: Str) -> Int {
+  tab.texts(css("bdi")).sum(text => text.count(part))
+}
+
+fn count_shown(tab: BrowserTab, part: Str) -> Int { tab.texts(css("body"))[0].count(part) }
+
+table Piece          | text: Str {
+  hebrew             | "ש"
+  arabic             | "ع"
+  digit              | "7"
+  bracket            | "("
+  right_to_left_mark | "\u{200f}"
+  override           | "\u{202e}"
+  end_of_isolate     | "\u{2069}"
+}
+
+test "in every chapter, a name that's taken shows only where it can't turn the words around it" (
+  pieces: List<Piece>,
+) {
+  set_time_limit(120s)
+  name = names.judge("Qq" + pieces.map(piece => piece.text).join("")).name() else "Qqש"
+  tab = open_tab(link_for(banded_answer(name, [45])))
+  _ = add_answers(tab, link_for(banded_answer(name, [45], goal: 4)))
+  expect count_shown(tab, "Qq") == 3 and count_apart(tab, "Qq") == 3
+  for chapter in Chapter.all {
+    tab.click(chapter.title)
+    expect count_apart(tab, "Qq") == count_shown(tab, "Qq")
+  }
+
+  expect count_shown(tab, "Qq") == 1
+}
+
+test "in a real browser, the report's names stay in order, and no name breaks a sentence up" {
+  set_time_limit(120s)
+  tab = open_tab(link_for(banded_answer("Ada", [])))
+  one_line = tab.bounding_box(css(".whose")).height
+  tab.visit(link_for(banded_answer("א\n\n\nב", [45])))
+  expect tab.bounding_box(css(".whose")).height < 1.5 * one_line
+
+  links = List.filled_by(58, i => link_for(banded_answer("No. {i}", [])))
+    + ["ש", "ع", "7"].map(name => link_for(banded_answer(name, [])))
+  expect add_answers(tab, links.join(" ")).ends_with("since a list holds 60: ש, ع and 7.")
+  boxes = tab.bounding_boxes(css(".report bdi"))
+  expect boxes.size == 3
+  for i in 1..3 {
+    expect boxes[i - 1].x < boxes[i].x or boxes[i - 1].y + boxes[i - 1].height / 2.0 < boxes[i].y
+  }
+}
