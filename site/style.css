@@ -103,10 +103,6 @@ main.is-arriving { padding-bottom: 200rem }
 .verdict.is-success { background: var(--cheer-tint) }
 .verdict.is-success h2 { color: var(--cheer) }
 
-/* A student's name may have accents stacked high enough to cover other lines. A mask cuts those
-   off, and unlike a clip it follows a name that wraps. */
-bdi { padding-block: 0.25em; mask-image: linear-gradient(#000 0 0) }
-
 /* A tooltip may cover a control, and mustn't take the press that's meant for it. */
 .floating-panel:has([role="tooltip"]) { pointer-events: none }
 

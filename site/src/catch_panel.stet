@@ -1,6 +1,7 @@
 // The controls for the last chapter, which shows why company isn't anonymity.
 import ./goal_picker { GoalPicker }
 import ./leaks { Leak }
+import ./name_view { StudentName }
 import ./scene
 
 pub view CatchPanel() {
@@ -10,7 +11,7 @@ pub view CatchPanel() {
     match scene.exhibit.maker {
       :page => "the page's"
       :student => "your best"
-      :classmate(name) => { <bdi>{name}</bdi>"'s" }
+      :classmate(name) => { <StudentName name={name}/>"'s" }
     }
     " blur. Every huddle is large enough, and here are two ways that it can still go wrong."
   </p>

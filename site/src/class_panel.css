@@ -23,6 +23,5 @@ textarea { min-height: 0; height: 3.8rem; resize: none }
 .roster :global(:is(th, td):first-child) { width: 3.5rem }
 .roster :global(tr:has([aria-current])) { --row-background: var(--secondary) }
 .name { text-align: start; white-space: pre-wrap }
-bdi { overflow-wrap: anywhere }
-.name[aria-current], .whose bdi { font-weight: 600 }
+.name[aria-current], .author { font-weight: 600 }
 .remark { display: block; color: var(--muted-foreground) }

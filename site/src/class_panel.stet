@@ -9,6 +9,7 @@ import ./detail { percent }
 import ./goal_picker { GoalPicker }
 import ./legend { Legend }
 import ./lesson
+import ./name_view { StudentName, StudentNames }
 import ./names { Name }
 import ./playback
 import ./puzzle { Outcome }
@@ -30,7 +31,7 @@ pub view ClassPanel(outcome: Outcome) {
   <Standings/>
   <p class="whose" role="status">
     if class_list.shown is some(shown) {
-      "This is "<bdi>{shown.name}</bdi>"'s answer."
+      "This is "<span class="author"><StudentName name={shown.name}/></span>"'s answer."
       if class_list.unlisted is some((_, fate)) {
         if fate == :no_room {
           " It didn't fit, since a list holds {most_names} names."
@@ -77,27 +78,17 @@ view ReportText(said: Report) {
 
   {said.counts()}
   if not others.is_empty() {
-    " "<Names names={others} ending="'s"/>
+    " "<StudentNames listed={others} ending="'s"/>
     if others.size == 1 { " was for another puzzle." } else { " were for another puzzle." }
   }
   if not left_out.is_empty() {
     " {left_out.size.with_noun("name", "names")} didn't fit, since a list holds {most_names}: "
-    <Names names={left_out}/>"."
-  }
-}
-
-// Without a <bdi>, a name that's written from right to left would take its neighbors with it.
-view Names(names: [Name], ending: Str = "") {
-  for i, name in names key i {
-    if i > 0 {
-      if i == names.size - 1 { " and " } else { ", " }
-    }
-    <bdi>{name}</bdi>{ending}
+    <StudentNames listed={left_out}/>"."
   }
 }
 
 // A row, as the table shows it.
-pub data Line { id: Text, place: Int?, name: Text, remark: Text, lost: Text, is_shown: Bool }
+pub data Line { id: Text, place: Int?, name: Name, remark: Text, lost: Text, is_shown: Bool }
 
 pub Line is fields.Fields
 
@@ -141,7 +132,7 @@ view Standings() {
               aria-current={if line.is_shown { "true" }}
               on.click={class_list.show(line.id)}
             >
-              <bdi>{line.name}</bdi>
+              <StudentName name={line.name}/>
             </button>
             if line.place is none { <small class="remark">{line.remark}</small> }
           }

@@ -2,12 +2,11 @@
 import test_tabs { BrowserTab, css, open_tab }
 import ./chapters { Chapter }
 import ./examples { banded_answer, link_for }
-import ./names
 import ./reading { add_answers }
 
 with test_tabs
 
-// A <bdi> keeps a name's direction to itself, and style.css keeps its accents on its own line.
+// A <bdi> keeps a name's direction to itself, and name_view.css keeps its accents on its own line.
 fn count_apart(tab: BrowserTab, part: Str) -> Int {
   tab.texts(css("bdi")).sum(text => text.count(part))
 }
