@@ -1,19 +1,18 @@
 // The controls for the fourth chapter, in which the teacher compares the class's answers.
 import fields
 import icons { Icon }
-import unicode
 import extra/data_table
 import ./answer { Answer }
 import ./class_list
 import ./detail { percent }
 import ./goal_picker { GoalPicker }
+import ./inbox { Inbox }
 import ./legend { Legend }
 import ./lesson
-import ./name_view { StudentName, StudentNames }
+import ./name_view { StudentName }
 import ./names { Name }
 import ./playback
 import ./puzzle { Outcome }
-import ./report { Report }
 import ./roster { Row, most_names }
 
 pub view ClassPanel(outcome: Outcome) {
@@ -44,47 +43,6 @@ pub view ClassPanel(outcome: Outcome) {
     }
   </p>
   <Legend outcome={outcome}/>
-}
-
-view Inbox() {
-  var pasted = ""
-
-  // A report is only true of the puzzle that it was made for, so it's kept with that one's code.
-  var latest: (Text, Report)? = none
-
-  fn add_answers() {
-    // A double click's second press finds the box empty, and mustn't replace the first's report.
-    if unicode.trim(@pasted).is_empty() { return }
-    @latest = (lesson.code, class_list.add_from(@pasted))
-    @pasted = ""
-  }
-
-  <form class="inbox" on.submit={add_answers()}>
-    <textarea
-      aria-label="Links that were handed in"
-      placeholder="Paste the links that were handed in, or a whole chat."
-      rows="2"
-      value={edit @pasted}
-    ></textarea>
-    <button class="primary">"Add answers"</button>
-    <p class="report" role="status">
-      if @latest is some((code, said)) and code == lesson.code { <ReportText said={said}/> }
-    </p>
-  </form>
-}
-
-view ReportText(said: Report) {
-  (others, left_out) = (said.for_other_puzzles.values(), said.without_room.values())
-
-  {said.counts()}
-  if not others.is_empty() {
-    " "<StudentNames listed={others} ending="'s"/>
-    if others.size == 1 { " was for another puzzle." } else { " were for another puzzle." }
-  }
-  if not left_out.is_empty() {
-    " {left_out.size.with_noun("name", "names")} didn't fit, since a list holds {most_names}: "
-    <StudentNames listed={left_out}/>"."
-  }
 }
 
 // A row, as the table shows it.

@@ -1,11 +1,14 @@
-// Adds the answers in a pasted text to a list, and says what became of them.
+// Adds the answers in a pasted text to a list, and notes what became of them. inbox.stet puts that
+// into words.
 import ./answer { find_answers }
 import ./names { Name, id_of }
 import ./roster { Roster }
+import ./setup { Setup }
 
-// `read` counts the answers to the list's own puzzle, whether or not they got a row. Names are
-// kept by their ids, so that each is given once.
+// A report is only true of the list's own `setup`. `read` counts the answers to that, whether or
+// not they got a row. Names are kept by their ids, so that each is given once.
 pub data Report {
+  setup: Setup,
   read: Int = 0,
   damaged: Int = 0,
   for_other_puzzles: Map<Text, Name> = Map(),
@@ -13,7 +16,7 @@ pub data Report {
 }
 
 pub fn add_all(edit list: Roster, text: Str) -> Report {
-  var report = Report {}
+  var report = Report { setup: list.setup }
   for found in find_answers(text) {
     handed = found else {
       report.damaged += 1
@@ -34,9 +37,3 @@ pub fn add_all(edit list: Roster, text: Str) -> Report {
 }
 
 fn note(edit names: Map<Text, Name>, name: Name) { _ = names.get_or_insert(id_of(name), name) }
-
-// Leaves the names out, since they have to be drawn apart from the words around them.
-pub fn Report.counts(self) -> Text {
-  links = if @damaged == 0 { "No link was" } else { @damaged.with_noun("link was", "links were") }
-  "Read {@read.with_noun("answer", "answers")} for this puzzle. {links} damaged."
-}

@@ -2,7 +2,6 @@ import ./crowd
 import ./examples { banded_answer, link_for }
 import ./planner
 import ./puzzle { Puzzle }
-import ./setup { Setup }
 
 // This fails by running out of steps, if each name is compared with all those before it.
 test "thousands of the largest names are reported promptly, each once and as it first came" {
