@@ -1,4 +1,5 @@
-// An answer that a student hands in, and how it's written in a link. README.md gives the form.
+// An answer that a student hands in, and the code that stands for it in a link. README.md gives the
+// form.
 import codec
 import crc
 import ./blur { Blur }
@@ -6,9 +7,6 @@ import ./facts { Fact }
 import ./grouping { Grouping }
 import ./names { Name }
 import ./setup { Setup }
-
-// The link's query parameter. It's an odd word, so that other sites' links aren't taken for ours.
-pub const parameter = "handin"
 
 // These stand for the values of a fact, of which age has the most.
 const symbols = "0123456789abcdefghijklmnopqrstuvwxyzABCD"
@@ -49,11 +47,6 @@ pub fn Answer.read(text: Str) -> Answer? {
 
   // This tests the checksum, and refuses whatever else the page wouldn't have written.
   if text.starts_with(found.code()) { found } else { none }
-}
-
-// Returns what each answer's link in the text holds, in order, with none for a damaged one.
-pub fn find_answers(text: Str) -> List<Answer?> {
-  text.split_text("?{parameter}")[1..].map(rest => Answer.read(try rest.strip_prefix("=")))
 }
 
 fn blur_code(blurred: Blur, visible: [Fact]) -> Text {

@@ -1,7 +1,7 @@
 // The answers that have been handed in for the chosen puzzle.
 import json { Json }
 import storage
-import widgets/toasts
+import ./address
 import ./answer { Answer }
 import ./lesson
 import ./names { id_of }
@@ -38,20 +38,8 @@ pub live shown: Answer? = if @unlisted is some((handed, _)) {
 
 pub live blurred = @shown?.blur else playback.pages_blur
 
-task open_link {
-  if not lesson.came_with_answer { return }
-
-  // From here on, a reload mustn't bring back an answer that was removed.
-  lesson.write_address()
-  handed = lesson.opened else {
-    toasts.show(
-      "That answer's link is damaged, so nothing was added. Ask for it again.",
-      kind: :error,
-      duration: 0s,
-    )
-    return
-  }
-
+task add_opened_answer {
+  handed = address.opening.answer else return
   var changed = copy @list
   fate = changed.add(handed)
   save(changed)

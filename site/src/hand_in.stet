@@ -2,6 +2,7 @@
 import icons { Icon }
 import widgets/dialog
 import widgets/toasts
+import ./address
 import ./answer { Answer }
 import ./attempt
 import ./lesson
@@ -22,7 +23,7 @@ view HandInDialog(on.close) {
   var typed = ""
   live judged = names.judge(@typed)
   live link =
-    @judged.name().map(name => lesson.link_to(Answer(name, lesson.chosen, attempt.blurred)))
+    @judged.name().map(name => address.link_to_answer(Answer(name, lesson.chosen, attempt.blurred)))
   live flaw = if @judged is :refused(flaw) and not @typed.is_empty() { some(flaw) } else { none }
 
   <dialog.Dialog aria-labelledby="hand-in-title" on.close={on.close()}>

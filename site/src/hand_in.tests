@@ -1,5 +1,6 @@
 import test_tabs { css, open_tab }
 import ./examples { banded_answer }
+import ./links { find_answers }
 import ./reading { address_in, band_the_twelve, class_rows, hand_in, press_all }
 
 with test_tabs
@@ -13,8 +14,7 @@ test "the link holds the name, the puzzle and the blur that's showing, and not t
   )
 
   press_all(tab, ["Start a band at 28", "At least 4"])
-  expect answer.find_answers(hand_in(tab, "Ada"))
-    == [banded_answer("Ada", [28, 32, 47, 52], goal: 4)]
+  expect find_answers(hand_in(tab, "Ada")) == [banded_answer("Ada", [28, 32, 47, 52], goal: 4)]
 }
 
 test "a name of spaces alone gives no link, and nor does one of 21 letters" {
@@ -46,7 +46,7 @@ test "Enter copies the link, which is also there to copy by hand" {
   tab.type("Your name", "Ada")
   tab.press_in("Your name", "enter")
   expect tab.copied() == tab.value("Your link")
-  expect answer.find_answers(tab.value("Your link")) == [banded_answer("Ada", [45])]
+  expect find_answers(tab.value("Your link")) == [banded_answer("Ada", [45])]
 }
 
 const overbuilt = "One character has too many accents or other parts."

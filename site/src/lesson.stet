@@ -1,22 +1,12 @@
 // What the teacher has set up: the crowd, the facts that are switched on, and the huddle size.
-import browser
-import router
 import widgets/toasts
-import ./answer { Answer }
+import ./address
 import ./crowd { CrowdSize, last_crowd_number }
 import ./facts { Fact }
 import ./puzzle { Puzzle }
-import ./setup { OfferedGoal, Setup }
+import ./setup { OfferedGoal }
 
-// The answer whose link opened the page, if one did and it isn't damaged.
-pub var opened = Answer.read(router.query(answer.parameter) else "")
-
-// These are noted at the start, since the address is soon rewritten.
-pub var came_with_answer = router.query(answer.parameter) is not none
-var came_with_lesson = router.query("lesson") is not none
-var linked = @opened?.setup else Setup.read(router.query("lesson") else "")
-
-pub var chosen = @linked else Setup {}
+pub var chosen = address.opening.setup
 
 pub live crowd_number = @chosen.crowd_number
 pub live crowd_size = @chosen.crowd_size
@@ -26,33 +16,13 @@ pub live code = @chosen.code()
 pub live people = crowd.invent(@crowd_number, @crowd_size)
 pub live puzzle = Puzzle { people: @people, visible: @visible, goal: @goal }
 
-task report_damaged_link {
-  if not @came_with_lesson or @linked is not none { return }
-
-  // From here on, a reload mustn't repeat the notice.
-  write_address()
-  toasts.show(
-    "That lesson's link is damaged, so this is the usual crowd. Ask for it again.",
-    kind: :error,
-    duration: 0s,
-  )
-}
-
 task keep_in_address {
   restart on @chosen
 
   // Browsers limit how often the address may change, and a slider changes the setup very often.
   await sleep(200ms)
-  write_address()
+  address.write(@chosen)
 }
-
-pub fn write_address() { router.replace("?lesson={@code}") }
-
-fn page_address() -> Text { "{window.origin}{router.url.cut('#').0.cut('?').0}" }
-
-pub fn link() -> Text { "{page_address()}?lesson={@code}" }
-
-pub fn link_to(handed: Answer) -> Text { "{page_address()}?{answer.parameter}={handed.code()}" }
 
 pub fn set_visible(fact: Fact, is_on: Bool) {
   @chosen.visible =

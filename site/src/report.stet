@@ -1,6 +1,6 @@
 // Adds the answers in a pasted text to a list, and notes what became of them. inbox.stet puts that
 // into words.
-import ./answer { find_answers }
+import ./links { find_answers }
 import ./names { Name, id_of }
 import ./roster { Roster }
 import ./setup { Setup }

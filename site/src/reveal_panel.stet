@@ -1,6 +1,7 @@
 // The controls for the first chapter: the crowd, and a switch for each fact.
 import icons { Icon }
 import widgets/toasts
+import ./address
 import ./crowd { largest_crowd, smallest_crowd }
 import ./facts { Fact }
 import ./lesson
@@ -39,7 +40,7 @@ pub view RevealPanel() {
 action copy_link() {
   skip if running
 
-  if await Clipboard.write(lesson.link()) {
+  if await Clipboard.write(address.link_to_lesson(lesson.chosen)) {
     toasts.show("Link copied. It opens this crowd, with these facts switched on.")
   } else {
     toasts.show("This browser wouldn't copy it. The link is in the address bar.", kind: :warning)

@@ -1,4 +1,5 @@
 // The scene beside the controls: which chapter is open, and the crowd as that chapter blurs it.
+import ./address
 import ./attempt
 import ./blur { Blur }
 import ./chapters { Chapter }
@@ -11,7 +12,7 @@ import ./playback
 import ./scoreboard
 import ./stage { Stage }
 
-pub var chapter: Chapter = if lesson.opened is none { :revealing } else { :comparing }
+pub var chapter: Chapter = address.opening.chapter
 pub var leak = Leak.sweater
 
 // The blur that the catch holds up.
