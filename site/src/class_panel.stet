@@ -30,13 +30,10 @@ pub view ClassPanel(outcome: Outcome) {
   <Standings/>
   <p class="whose" role="status">
     if class_list.shown is some(shown) {
-      "This is "<span class="author"><StudentName name={shown.name}/></span>"'s answer."
-      if class_list.unlisted is some((_, fate)) {
-        if fate == :no_room {
-          " It didn't fit, since a list holds {most_names} names."
-        } else {
-          " It isn't listed, since this name's earlier answer keeps its place."
-        }
+      "This is "<span class="author"><StudentName name={shown.answer.name}/></span>"'s answer."
+      if shown.fate == :no_room { " It didn't fit, since a list holds {most_names} names." }
+      if shown.fate == :outdone {
+        " It isn't listed, since this name's earlier answer keeps its place."
       }
     } else {
       "This is the page's blur."
@@ -62,7 +59,7 @@ fn line_of(row: Row, shown: Answer?) -> Line {
 }
 
 view Standings() {
-  live lines = class_list.rows.map(row => line_of(row, class_list.shown))
+  live lines = class_list.rows.map(row => line_of(row, class_list.shown?.answer))
   live columns = [
     data_table.column("place", "Place", sortable: false),
     data_table.column("name", "Name", sortable: false, cell_class: "wrap"),

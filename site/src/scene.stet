@@ -37,7 +37,7 @@ tested claim if @chapter == :by_hand { @outcome == attempt.outcome }
 tested claim if @chapter == :leaking { @outcome == @exhibit.outcome }
 
 tested claim if @chapter == :comparing and class_list.shown is some(shown) {
-  shown.setup == lesson.chosen and @outcome.lens.blur == shown.blur
+  shown.answer.setup == lesson.chosen and @outcome.lens.blur == shown.answer.blur
 }
 
 tested claim if @said.tone == :success {
