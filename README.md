@@ -81,8 +81,8 @@ It's the page's address, and then `?handin=PUZZLE.BLUR.NAME.CHECK`:
 These rules are proved, except where one says that a part is only tested. The proofs cover how the answers are worked out, and not how the page shows them. The files are in site/src.
 
 - **People share a huddle exactly when all their visible facts match,** as those are blurred. Everyone is in just one huddle, nobody is counted twice, and switching a fact on never joins two huddles (huddles.stet).
-- **Blurring a fact never splits a huddle,** or leaves anyone with less company (huddles.stet). An age band never has a gap, and combining or cutting changes no other group (blur.stet). The scissors, a cut, going back to another blur, and choosing a smaller size can split a huddle, since they take blur away.
-- **The headline declares success only when every huddle has the chosen size,** and in Blur, Your turn and The class it always does then (chapters.stet). After a success, nobody's visible facts fit them alone (puzzle.stet).
+- **Blurring a fact never splits a huddle,** or leaves anyone with less company (brief.stet). An age band never has a gap, and combining or cutting changes no other group (blur.stet). The scissors, a cut, going back to another blur, and choosing a smaller size can split a huddle, since they take blur away.
+- **The headline declares success only when every huddle has the chosen size,** and in Blur, Your turn and The class it always does then (brief.stet). After a success, nobody's visible facts fit them alone (puzzle.stet).
 - **Success always comes with the words "It doesn't guarantee anonymity."** No headline says "anonymous", "anonymity", "safe", "private" or "protect", and the line under it names anonymity only in that caveat. A leak that misses is put down to luck, and never called a success (verdict.stet).
 - **The headline's numbers are exact:** how many are alone, how many need more company, how many a leak gives away, and the size in a success (verdict.stet). The catch sounds its alarm just when the leak gives someone away (chapters.stet).
 - **A lesson's size is one of the ten, and never larger than its crowd,** whatever a link or a save holds. A size is refused just when the crowd is smaller than it. Resizing the crowd keeps the size if it fits, and otherwise gives the largest that does (setup.stet). Which buttons are disabled, and that a link with a bad size opens the usual crowd, are only tested.

@@ -3,7 +3,7 @@ import ./answer { Answer }
 import ./blur { Blur }
 import ./detail
 import ./exhibit { Exhibit }
-import ./huddles { gather }
+import ./huddles
 import ./leaks { Leak }
 import ./names { Name }
 import ./planner { Plan }
@@ -26,6 +26,8 @@ pub fn Chapter.outcome(self, chosen: Puzzle, blurred: Blur) -> Outcome {
   claim never panics except [detail.lost, prelude.Slice.sum]  // Those do the meter's arithmetic.
   claim result.people == chosen.people
   claim result.lens.visible == chosen.visible and result.lens.blur == blurred
+
+  // The 2 is written out, so that a change to `smallest_goal` can't change what Reveal calls alone.
   claim result.goal == if self == :revealing { 2 } else { chosen.goal }
 
   // No size has been chosen yet, so anyone with company is content.
@@ -49,24 +51,6 @@ pub fn Chapter.judge(self, outcome: Outcome, leak: Leak) -> Verdict {
     :revealing => verdict.on_revealing(outcome)
     :blurring | :by_hand | :comparing => verdict.on_blurring(outcome)
     :leaking => verdict.on_leaking(outcome, leak)
-  }
-}
-
-// This goes all the way from what the teacher chose to what the headline says.
-pub proof fn success_is_judged_by_the_chosen_size(
-  chapter: Chapter,
-  chosen: Puzzle,
-  blurred: Blur,
-  leak: Leak,
-) {
-  spec is_met = every huddle in gather(chosen.people, chosen.lens(blurred)) {
-    huddle.size() >= chosen.goal
-  }
-
-  claim if chapter.outcome(chosen, blurred) returns shown {
-    if chapter.judge(shown, leak) returns said {
-      (said.tone == :success) == (is_met and chapter is :blurring | :by_hand | :comparing)
-    }
   }
 }
 

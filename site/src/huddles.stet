@@ -1,6 +1,6 @@
-// Who huddles with whom, and whether everyone has enough company. The brief's rules are claimed
-// here.
-import ./blur { Blur, Move }
+// Who huddles with whom, and whether everyone has enough company. brief.stet states the brief's
+// rules from the claims and lemmas here.
+import ./blur { Blur }
 import ./crowd { Person }
 import ./facts { Fact }
 
@@ -45,7 +45,7 @@ pub fn gather(people: [Person], lens: Lens) -> List<Huddle> {
     }
   }
 
-  // People share a huddle exactly when all their visible facts match.
+  // A huddle has everyone who looks like one of its members, and nobody else.
   claim every huddle in result {
     every a in huddle.members {
       every b in people { huddle.members.has(b) == lens.alike(a, b) }
@@ -159,18 +159,8 @@ pub proof fn revealing_never_joins_huddles(people: [Person], fewer: Lens, more: 
   }
 }
 
-pub proof fn blurring_never_splits_a_huddle(people: [Person], lens: Lens, move: Move) {
-  require move.is_legal()
-  claim every huddle in gather(people, lens) {
-    any wider in gather(people, Lens { ..lens, blur: lens.blur.after(move) }) {
-      every person in huddle.members { wider.members.has(person) }
-    }
-  }
-
-  blurrier_never_splits_a_huddle(people, lens, Lens { ..lens, blur: lens.blur.after(move) })
-}
-
-// The same goes for a blur that's any number of moves further on.
+// These two are for a blur that's any number of moves further on, as the planner's proofs need.
+// brief.stet has the same two for a single move, which is what a press makes.
 pub proof fn blurrier_never_splits_a_huddle(people: [Person], lens: Lens, blurrier: Lens) {
   require blurrier.visible == lens.visible and blurrier.blur.covers(lens.blur)
   claim every huddle in gather(people, lens) {
@@ -190,20 +180,12 @@ pub proof fn blurrier_never_splits_a_huddle(people: [Person], lens: Lens, blurri
   }
 }
 
-// This is the harm, from the crowd's side: blurring never leaves anyone with less company.
-pub proof fn blurring_never_exposes_anyone(
+pub proof fn blurrier_never_takes_company_away(
   people: [Person],
   lens: Lens,
-  move: Move,
+  blurrier: Lens,
   person: Person,
 ) {
-  require move.is_legal()
-  claim count_lookalikes(people, Lens { ..lens, blur: lens.blur.after(move) }, person)
-    >= count_lookalikes(people, lens, person)
-}
-
-// The same goes for a blur that's any number of moves further on.
-pub proof fn blurrier_keeps_company(people: [Person], lens: Lens, blurrier: Lens, person: Person) {
   require blurrier.visible == lens.visible and blurrier.blur.covers(lens.blur)
   claim count_lookalikes(people, blurrier, person) >= count_lookalikes(people, lens, person)
 }

@@ -162,7 +162,12 @@ fn worth_of(puzzle: Puzzle, fact: Fact, from: Blur, to: Blur) -> F64 {
     count_lookalikes(puzzle.people, puzzle.lens(to), person)
       >= count_lookalikes(puzzle.people, puzzle.lens(from), person)
   } by {
-    huddles.blurrier_keeps_company(puzzle.people, puzzle.lens(from), puzzle.lens(to), person)
+    huddles.blurrier_never_takes_company_away(
+      puzzle.people,
+      puzzle.lens(from),
+      puzzle.lens(to),
+      person,
+    )
   }
 
   prove 0 <= gain <= largest_goal * largest_crowd

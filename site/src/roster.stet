@@ -70,7 +70,10 @@ pub fn Roster.add(edit self, handed: Answer) -> Fate {
   spec name = id_of(handed.name)
   spec is_new = every entry in old @entries { entry.id != name }
   claim (result == :other_puzzle) == (handed.setup != @setup)
+
+  // The 60 is written out on purpose, so that a change to `most_names` fails this claim.
   claim (result == :no_room) == (handed.setup == @setup and is_new and old @entries.size == 60)
+
   claim every earlier in old @entries {
     if handed.setup == @setup and earlier.id == name {
       (result == :outdone)

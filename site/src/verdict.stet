@@ -8,7 +8,9 @@ const caveat = "That makes people harder to pick out. It doesn't guarantee anony
 
 pub type Tone = calm | alarmed | success
 
-// Only this file can make one, and each that it makes has to keep these rules.
+// Only this file can make one, and each that it makes has to keep these rules. They spell the
+// caveat out on purpose, since a claim that named the constant would still hold if that became a
+// promise.
 pub type Verdict { pub readonly tone: Tone, pub readonly headline: Text, pub readonly detail: Text }
   claim if @tone == :success { @detail.ends_with("It doesn't guarantee anonymity.") }
   claim not might_reassure(@headline)
