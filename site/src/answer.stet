@@ -142,7 +142,14 @@ pub proof fn a_cut_code_is_damaged(handed: Answer, text: Str) {
   claim Answer.read(text) is none
 
   code_shape(handed)
-  if Answer.read(text) is some(other) { code_shape(other) }
+  if Answer.read(text) is some(other) {
+    code_shape(other)
+
+    // The shorter code's three dots would all come before the longer one's third.
+    spec (short, long) = (other.code().bytes, handed.code().bytes)
+    prove short.size < long.size and long[..short.size] == short
+    prove long[..short.size - 8].count_of('.') == 3
+  }
 }
 
 proof fn code_shape(handed: Answer) {
