@@ -1,11 +1,10 @@
-import ./examples { Change, banded_answer, blur_from, signed }
+import ./examples { Change, banded_answer, blur_from, in_order, signed }
 import ./links { find_answers }
 
 const adas_bands = "000000000000cccccccccccccccrrrrrwwwwwwww"
 
 fn answer_from(typed: Str, given: Setup, changes: [Change]) -> Answer {
-  chosen = Setup { ..given, visible: Fact.all.filter(fact => given.visible.has(fact)) }
-  Answer(names.judge(typed).name() else "Ada", chosen, blur_from(changes))
+  Answer(names.judge(typed).name() else "Ada", in_order(given), blur_from(changes))
 }
 
 test "a code has the form that README.md gives" {

@@ -1,8 +1,8 @@
 import test_tabs { css, open_tab, role, wait }
 import ./chapters { Chapter }
 import ./reading {
-  count_hiding, count_huddles, drawn_with, headline, huddle_labels, move_mouse, open_twelve,
-  press_all,
+  address_in, count_hiding, count_huddles, drawn_with, headline, huddle_labels, move_mouse,
+  open_twelve, press_all,
 }
 
 with test_tabs
@@ -43,7 +43,7 @@ test "on a phone, the page fits and the switches stay put as the crowd splits" {
   tab = open_tab("/")
   tab.resize(360, 740)
   at_first = tab.bounding_box(css(".scene"))
-  for fact in ["Neighborhood", "Pet", "Hobby", "Age"] { tab.click(fact) }
+  press_all(tab, ["Neighborhood", "Pet", "Hobby", "Age"])
   for chapter in Chapter.all {
     tab.click(chapter.title)
     expect tab.bounding_box(css(".scene")).height == at_first.height
@@ -53,15 +53,13 @@ test "on a phone, the page fits and the switches stay put as the crowd splits" {
 
 test "a reload, or the copied link, gives the same puzzle" {
   tab = open_twelve(["Pet", "Age"])
-  for target in ["New crowd", "Blur", "At least 5", "Reveal", "Copy a link for the class"] {
-    tab.click(target)
-  }
+  press_all(tab, ["New crowd", "Blur", "At least 5", "Reveal", "Copy a link for the class"])
 
   shown = huddle_labels(tab)
   link = tab.copied() else ""
   expect link.starts_with("http")
 
-  student = open_tab("/?{link.cut('?').1 else ""}", browser: "student")
+  student = open_tab(address_in(link), browser: "student")
   expect huddle_labels(student) == shown
   student.click("Your turn")
   expect student.attribute("At least 5", "aria-pressed") == "true"

@@ -75,7 +75,7 @@ test "pausing, stepping or leaving the chapter stops the playback" {
 
 test "the playback starts afresh after the facts have changed" {
   tab = open_twelve(["Pet"])
-  for target in ["Blur", "Skip to the end", "Reveal", "Age", "Blur"] { tab.click(target) }
+  press_all(tab, ["Blur", "Skip to the end", "Reveal", "Age", "Blur"])
   expect meter(tab) == "0.0%" and count_hiding(tab) == 12
 }
 
@@ -85,7 +85,7 @@ test "the page says so when there's nothing to blur" {
   tab.click("Switch on all four")
   expect count_hiding(tab) == 48
 
-  for target in ["Reveal", "Pet", "Hobby", "Age", "Blur"] { tab.click(target) }
+  press_all(tab, ["Reveal", "Pet", "Hobby", "Age", "Blur"])
   expect tab.has_text(role(:tabpanel), "large enough already")
     and not tab.is_visible("Blur the facts")
 }
@@ -104,14 +104,14 @@ test "the narration gives the width of the age bands" {
 // group by the last step.
 test "the narration doesn't call the two commonest pets the rarest" {
   tab = open_tab("/?lesson=1-48-3-neighborhood-pet-hobby-age")
-  for target in ["Blur", "Skip to the end"] { tab.click(target) }
+  press_all(tab, ["Blur", "Skip to the end"])
   expect tab.texts(css(".narration"))
     == ["Step 16 of 16. The two rarest groups of pets are combined into “Dog or Cat”."]
 }
 
 test "a larger size doesn't win back detail that a smaller one lost" {
   tab = open_tab("/?lesson=14-48-6-neighborhood-pet")
-  for target in ["Blur", "Skip to the end"] { tab.click(target) }
+  press_all(tab, ["Blur", "Skip to the end"])
   earlier = (meter(tab), huddle_labels(tab))
   tab.click("At least 7")
   expect (meter(tab), huddle_labels(tab)) == earlier

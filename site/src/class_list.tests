@@ -1,8 +1,8 @@
 import test_tabs { css, open_tab }
-import ./examples { banded_answer, link_for }
+import ./examples { banded_link }
 import ./reading {
   add_answers, address_in, band_the_twelve, class_rows, count_huddles, hand_in, headline,
-  huddle_labels, meter, press_all, whose,
+  huddle_labels, meter, press_all, scoreboard, whose,
 }
 
 with test_tabs
@@ -19,7 +19,7 @@ test "an answer's link opens its puzzle at The class, and leaves Your turn untou
 
   tab.click("Your turn")
   expect count_huddles(tab) == 12 and meter(tab) == "0.0%" and tab.is_disabled("Undo")
-  expect tab.has_text(css(".scoreboard"), "Can you lose less?")
+  expect scoreboard(tab).contains("Can you lose less?")
 }
 
 test "opening an answer leaves someone's own blur and best as they were" {
@@ -36,17 +36,18 @@ test "opening an answer leaves someone's own blur and best as they were" {
   tab = open_tab("/?lesson=1-48-3-pet-age")
   press_all(tab, ["Your turn", "Start from the page's blur", "Widen all bands", "Start over"])
   press_all(tab, ["Dog", "Cat"])
-  (own, standing) = (huddle_labels(tab), tab.texts(css(".scoreboard")))
+  (own, standing) = (huddle_labels(tab), scoreboard(tab))
   expect tab.is_visible("Restore my best")
   tab.visit(address_in(link))
   expect class_rows(tab) == ["1 Gus 22.2%"] and count_huddles(tab) == 8
   tab.click("Your turn")
-  expect huddle_labels(tab) == own and tab.texts(css(".scoreboard")) == standing
+  expect huddle_labels(tab) == own and scoreboard(tab) == standing
+  expect tab.is_visible("Restore my best")
 }
 
 test "an opened answer shows wherever it ranks, and a reload doesn't undo its removal" {
-  tab = open_tab(link_for(banded_answer("Ada", [32, 47, 52])))
-  tab.visit(link_for(banded_answer("Eli", [28])))
+  tab = open_tab(banded_link("Ada", [32, 47, 52]))
+  tab.visit(banded_link("Eli", [28]))
   expect class_rows(tab) == ["1 Ada 18.2%", "Eli 2 still need more company 69.7%"]
   expect whose(tab) == "This is Eli's answer." and tab.address() == "/?lesson=1-12-3-age"
   tab.click("Remove Eli")
@@ -56,7 +57,7 @@ test "an opened answer shows wherever it ranks, and a reload doesn't undo its re
 }
 
 test "a damaged link says so, and adds nothing" {
-  link = link_for(banded_answer("Ada", [32, 47, 52]))
+  link = banded_link("Ada", [32, 47, 52])
   tab = open_tab(link[..each("/?handin".size, "/?handin=1-12-3-age".size, link.size - 1)])
   expect tab.is_visible(damaged) and headline(tab) == "48 people, one cozy crowd"
   tab.visit("/?lesson=1-12-3-age")
@@ -65,12 +66,12 @@ test "a damaged link says so, and adds nothing" {
 }
 
 test "an opened answer that does worse than its name's row shows, and doesn't take the row" {
-  best = link_for(banded_answer("Ada", [32, 47, 52]))
+  best = banded_link("Ada", [32, 47, 52])
   tab = open_tab(best)
   tab.visit(best)
   expect whose(tab) == "This is Ada's answer."
 
-  tab.visit(link_for(banded_answer("Ada", [28])))
+  tab.visit(banded_link("Ada", [28]))
   expect class_rows(tab) == ["1 Ada 18.2%"] and meter(tab) == "69.7%"
   expect whose(tab)
     == "This is Ada's answer. It isn't listed, since this name's earlier answer keeps its place."
@@ -81,9 +82,9 @@ test "an opened answer that does worse than its name's row shows, and doesn't ta
 }
 
 test "an opened answer with no row shows until any puzzle's list is next used" {
-  tab = open_tab(link_for(banded_answer("Ada", [32, 47, 52])))
-  _ = add_answers(tab, link_for(banded_answer("Cy", [45])))
-  tab.visit(link_for(banded_answer("Ada", [28])))
+  tab = open_tab(banded_link("Ada", [32, 47, 52]))
+  _ = add_answers(tab, banded_link("Cy", [45]))
+  tab.visit(banded_link("Ada", [28]))
   press_all(tab, ["At least 4", "At least 3"])
   expect meter(tab) == "69.7%" and tab.count(css("[aria-current].name")) == 0
 
@@ -101,9 +102,9 @@ test "an opened answer with no row shows until any puzzle's list is next used" {
 }
 
 test "an opened answer that's in the list already shows as its row, with that row's spelling" {
-  tab = open_tab(link_for(banded_answer("Ada", [32, 47, 52])))
-  tab.visit(link_for(banded_answer("Cy", [45])))
-  tab.visit(link_for(banded_answer("CY", [45])))
+  tab = open_tab(banded_link("Ada", [32, 47, 52]))
+  tab.visit(banded_link("Cy", [45]))
+  tab.visit(banded_link("CY", [45]))
   expect whose(tab) == "This is Cy's answer." and tab.texts(css("[aria-current].name")) == ["Cy"]
 }
 
@@ -111,8 +112,8 @@ test "an opened answer that doesn't fit shows, and the page says so" {
   set_time_limit(120s)
   tab = open_tab("/?lesson=1-12-3-age")
   tab.click("The class")
-  _ = add_answers(tab, List.filled_by(60, i => link_for(banded_answer("No. {i}", []))).join(" "))
-  tab.visit(link_for(banded_answer("Ada", [45])))
+  _ = add_answers(tab, List.filled_by(60, i => banded_link("No. {i}", [])).join(" "))
+  tab.visit(banded_link("Ada", [45]))
   expect whose(tab) == "This is Ada's answer. It didn't fit, since a list holds 60 names."
   expect meter(tab) == "45.5%" and tab.count(css(".roster .name")) == 60
   expect not tab.is_visible("Remove Ada")

@@ -2,7 +2,7 @@ import json
 import test_tabs { BrowserTab, css, open_tab, wait }
 import ./chapters { Chapter }
 import ./crowd
-import ./examples { banded_answer, blur_from, forged_code, link_for, signed }
+import ./examples { banded_answer, banded_link, blur_from, forged_code, link_for, signed }
 import ./facts { Fact }
 import ./planner
 import ./puzzle { Puzzle }
@@ -13,8 +13,6 @@ import ./reading {
 import ./setup { Setup }
 
 with test_tabs
-
-fn link(name: Str, ages: [Int]) -> Text { link_for(banded_answer(name, ages)) }
 
 fn open_class() -> BrowserTab {
   tab = open_tab("/?lesson=1-12-3-age")
@@ -33,6 +31,8 @@ fn chat(handed: fn(Str, [Int]) -> Text) -> Text {
     {handed("Ada", [32, 47, 52])}
     """
 }
+
+fn first_tries() -> Text { chat((name, ages) => banded_link(name, ages)) }
 
 const first_rows: List<Text> = [
   "1 Ada 18.2%",
@@ -54,8 +54,11 @@ const later_rows: List<Text> = [
 
 fn after_second_tries() -> BrowserTab {
   tab = open_class()
-  _ = add_answers(tab, chat(link))
-  _ = add_answers(tab, "{link("ben", [])} {link("Ada", [28])} {link("Eli", [33, 51])}")
+  _ = add_answers(tab, first_tries())
+  _ = add_answers(
+    tab,
+    "{banded_link("ben", [])} {banded_link("Ada", [28])} {banded_link("Eli", [33, 51])}",
+  )
   tab
 }
 
@@ -80,12 +83,12 @@ test "a second try takes its name's row unless the first one did better" {
 
 test "a damaged link, or one for another puzzle, is reported and isn't added" {
   tab = after_second_tries()
-  (adas, fays) = (link("Ada", [32, 47, 52]), link_for(banded_answer("Fay", [45], goal: 4)))
+  (adas, fays) = (banded_link("Ada", [32, 47, 52]), banded_link("Fay", [45], goal: 4))
   expect add_answers(tab, "{fays}\n{adas[..adas.size - 1]}")
     == "Read 0 answers for this puzzle. 1 link was damaged. Fay's was for another puzzle."
   expect class_rows(tab) == later_rows
 
-  guss = link_for(banded_answer("Gus", [], goal: 2))
+  guss = banded_link("Gus", [], goal: 2)
   expect add_answers(tab, "{fays} {adas[..20]} {guss} {adas} {fays} {adas[..70]}")
     == "Read 1 answer for this puzzle. 2 links were damaged. Fay's and Gus's were for another puzzle."
 
@@ -105,18 +108,19 @@ test "a link that the page wouldn't have written is damaged, even with the right
 test "the report gives its counts, then those for other puzzles, and then those that didn't fit" {
   set_time_limit(120s)
   tab = open_class()
-  _ = add_answers(tab, List.filled_by(60, i => link("No. {i}", [])).join(" "))
-  ours = ["Ada", "Ben", "ADA"].map(name => link(name, [45]))
-  others = ["Fay", "Gus", "Hal"].map(name => link_for(banded_answer(name, [45], goal: 4)))
-  cut = link("Cy", [45])
+  _ = add_answers(tab, List.filled_by(60, i => banded_link("No. {i}", [])).join(" "))
+  ours = ["Ada", "Ben", "ADA"].map(name => banded_link(name, [45]))
+  others = ["Fay", "Gus", "Hal"].map(name => banded_link(name, [45], goal: 4))
+  cut = banded_link("Cy", [45])
   expect add_answers(tab, (ours + others + [cut[..cut.size - 1]]).join(" "))
     == "Read 3 answers for this puzzle. 1 link was damaged. Fay's, Gus's and Hal's were for another puzzle. 2 names didn't fit, since a list holds 60: Ada and Ben."
 }
 
 test "a double click on Add answers keeps the report, and so does a press with a blank box" {
   tab = open_class()
-  (dees, fays) = (link("Dee", [41]), link_for(banded_answer("Fay", [45], goal: 4)))
-  good = "{link("Ada", [32, 47, 52])} {link("Ben", [33, 51])} {link("Cy", [45])}"
+  (dees, fays) = (banded_link("Dee", [41]), banded_link("Fay", [45], goal: 4))
+  good =
+    "{banded_link("Ada", [32, 47, 52])} {banded_link("Ben", [33, 51])} {banded_link("Cy", [45])}"
   tab.paste("Links that were handed in", "{good} {dees[..dees.size - 1]} {fays}")
   tab.double_click("Add answers")
   said = "Read 3 answers for this puzzle. 1 link was damaged. Fay's was for another puzzle."
@@ -138,9 +142,9 @@ type Pasted = good | damaged | other_puzzle | chatter
 
 fn Pasted.text(self, name: Str) -> Text {
   match self {
-    :good => link(name, [45])
-    :damaged => link(name, [45])[..40]
-    :other_puzzle => link_for(banded_answer(name, [45], goal: 4))
+    :good => banded_link(name, [45])
+    :damaged => banded_link(name, [45])[..40]
+    :other_puzzle => banded_link(name, [45], goal: 4)
     :chatter => "hello"
   }
 }
@@ -152,8 +156,8 @@ test "whatever The class shows, a press with only blank space in the box changes
   set_time_limit(120s)
 
   // Ada's second answer shows without a row, until the list is next used.
-  tab = open_tab(link("Ada", [32, 47, 52]))
-  tab.visit(link("Ada", [28]))
+  tab = open_tab(banded_link("Ada", [32, 47, 52]))
+  tab.visit(banded_link("Ada", [28]))
   if not earlier.is_empty() {
     _ = add_answers(tab, List.filled_by(earlier.size, i => earlier[i].text("No. {i}")).join(" "))
   }
@@ -167,7 +171,7 @@ test "whatever The class shows, a press with only blank space in the box changes
 test "each puzzle's list lasts as long as the tab, and other tabs don't see it" {
   tab = after_second_tries()
   tab.click("At least 4")
-  _ = add_answers(tab, link_for(banded_answer("Fay", [45], goal: 4)))
+  _ = add_answers(tab, banded_link("Fay", [45], goal: 4))
   tab.click("At least 3")
   wait(200ms)
   tab.reload()
@@ -239,8 +243,8 @@ test "a save earns no place for a failure, a damaged code or another puzzle's an
 test "answers can still be compared when nothing can be saved" {
   tab = open_class()
   tab.set_storage_full(true)
-  _ = add_answers(tab, link("Ben", [41]))
-  _ = add_answers(tab, link("Cy", [48]))
+  _ = add_answers(tab, banded_link("Ben", [41]))
+  _ = add_answers(tab, banded_link("Cy", [48]))
   press_all(tab, ["At least 4", "At least 3"])
   expect class_rows(tab) == ["1 Ben 45.5%", "2 Cy 47.0%"]
 }
@@ -259,7 +263,7 @@ test "a pressed row shows on the crowd, in the legend, in the records and on a c
   tab = open_class()
   expect whose(tab) == "This is the page's blur."
   expect tab.texts(css(".legend li")) == ["20–39", "40–59"]
-  _ = add_answers(tab, chat(link))
+  _ = add_answers(tab, first_tries())
   expect whose(tab) == "This is Ada's answer."
 
   press_all(tab, ["Show the records", "Follow Elif", "Show Eli's answer"])
@@ -274,9 +278,9 @@ test "a pressed row shows on the crowd, in the legend, in the records and on a c
 
 test "a row stays chosen when a new answer takes it, but not in another list or once it's removed" {
   tab = open_class()
-  _ = add_answers(tab, chat(link))
+  _ = add_answers(tab, first_tries())
   tab.click("Show Eli's answer")
-  _ = add_answers(tab, link("ELI", [33, 51]))
+  _ = add_answers(tab, banded_link("ELI", [33, 51]))
   expect whose(tab) == "This is ELI's answer." and meter(tab) == "27.3%"
 
   tab.click("At least 4")
@@ -287,13 +291,13 @@ test "a row stays chosen when a new answer takes it, but not in another list or 
   press_all(tab, ["At least 3", "Remove Cy"])
   expect whose(tab) == "This is ELI's answer."
   tab.click("Remove ELI")
-  _ = add_answers(tab, link("Eli", [28]))
+  _ = add_answers(tab, banded_link("Eli", [28]))
   expect whose(tab) == "This is Ada's answer."
 }
 
 test "the report and the pressed row wait at their puzzle, until another puzzle has one" {
   tab = open_class()
-  _ = add_answers(tab, "{link("Ada", [32, 47, 52])} {link("Cy", [45])}")
+  _ = add_answers(tab, "{banded_link("Ada", [32, 47, 52])} {banded_link("Cy", [45])}")
   press_all(tab, ["Show Cy's answer", "At least 4"])
   expect report_text(tab) == "" and whose(tab) == "This is the page's blur."
   tab.click("At least 3")
@@ -301,7 +305,7 @@ test "the report and the pressed row wait at their puzzle, until another puzzle 
   expect whose(tab) == "This is Cy's answer."
 
   tab.click("At least 4")
-  _ = add_answers(tab, link_for(banded_answer("Fay", [45], goal: 4)))
+  _ = add_answers(tab, banded_link("Fay", [45], goal: 4))
   tab.click("At least 3")
   expect report_text(tab) == "" and whose(tab) == "This is Cy's answer."
 
@@ -324,7 +328,7 @@ test "adding, showing and removing answers leaves your own blur and your best al
   tab = band_the_twelve([45, 22])
   (own, best) = (tab.stored(:tab, "blur"), tab.stored(:tab, "best-blurs"))
   tab.click("The class")
-  _ = add_answers(tab, chat(link))
+  _ = add_answers(tab, first_tries())
   press_all(tab, ["Show Ben's answer", "Remove Cy", "Show Ada's answer", "Your turn"])
   expect tab.stored(:tab, "blur") == own and tab.stored(:tab, "best-blurs") == best
   expect tab.is_visible("Your best beats the page, 45.5% to 47.0%!")
@@ -353,12 +357,12 @@ test "the catch shows the top row if it beat the page, whichever row was pressed
 test "the catch passes over a row with no place, and gives a tie to your own best" {
   tab = band_the_twelve([45])
   tab.click("The class")
-  _ = add_answers(tab, link("Al", [27, 32, 47, 52]))
+  _ = add_answers(tab, banded_link("Al", [27, 32, 47, 52]))
   expect class_rows(tab) == ["Al 3 still need more company 15.2%"]
   expect the_catch(tab).starts_with("This is your best blur, 45.5%")
-  _ = add_answers(tab, link("Ben", [41]))
+  _ = add_answers(tab, banded_link("Ben", [41]))
   expect the_catch(tab).starts_with("This is your best blur, 45.5%")
-  _ = add_answers(tab, link("Eli", [33, 51]))
+  _ = add_answers(tab, banded_link("Eli", [33, 51]))
   expect the_catch(tab).starts_with("This is Eli's blur, 27.3%")
 
   // Eli's lead takes nothing from the student's own, and counts at no other size.
@@ -372,7 +376,7 @@ test "the catch gives a tie to the page, over your best and the top row" {
   tab = band_the_twelve([48])
   expect tab.is_visible("Your best ties the page, at 47.0% lost.")
   tab.click("The class")
-  _ = add_answers(tab, link("Cy", [48]))
+  _ = add_answers(tab, banded_link("Cy", [48]))
   expect class_rows(tab) == ["1 Cy 47.0%"]
   tab.click("The catch")
   expect tab.has_text(css(".introduction"), "This is the page's blur.")
@@ -459,7 +463,7 @@ test "on a phone, all five chapters can be reached, and the longest name makes n
   longest = "W".repeat(20)
   pages = planner.plan(Puzzle { people: crowd.invent(1, 96), visible: largest.visible, goal: 3 })
   winner = Answer(longest, largest, pages.pages_blur().sharpened(:hobby, 0))
-  _ = add_answers(tab, "{link_for(winner)} {link(longest, [])}")
+  _ = add_answers(tab, "{link_for(winner)} {banded_link(longest, [])}")
   boxes = "html, .controls, [role=tablist], .panel, .panel :is(div, p, form)"
   expect Chapter.all.size == 5
   for chapter in Chapter.all {

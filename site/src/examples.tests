@@ -1,10 +1,14 @@
-// A crowd that's small enough to work out by hand, and a way to generate blurs.
+// The values that tests share: crowds, facts, blurs, answers and their links. The helpers that work
+// the page itself are in reading.tests.
 import codec
 import crc
 import ./answer { Answer }
 import ./blur { Blur }
 import ./crowd { AgeValue, CategoryValue, Person }
 import ./facts { Fact }
+import ./planner
+import ./puzzle { Puzzle }
+import ./roster { Roster }
 import ./setup { OfferedGoal, Setup }
 
 // Ann, Bo and Cy live at the Harbor, and Di and Ed in the Old Town. Cy has a cat, Ed has a fish and
@@ -17,6 +21,15 @@ pub fn five_people() -> List<Person> {
     Person { id: 3, name: "Di", neighborhood: 1, pet: 0, hobby: 0, age: 19 },
     Person { id: 4, name: "Ed", neighborhood: 1, pet: 2, hobby: 0, age: 20 },
   ]
+}
+
+// Turns generated switches, one for each fact, into the facts that are showing. They say which are
+// hidden so that the simplest input has every fact.
+pub fn facts_except(hidden: [Bool]) -> List<Fact> { Fact.all.filter(fact => not hidden[Int(fact)]) }
+
+// A generated setup may repeat its facts or have them in any order, as the page's never do.
+pub fn in_order(given: Setup) -> Setup {
+  Setup { ..given, visible: Fact.all.filter(fact => given.visible.has(fact)) }
 }
 
 pub type Change = widen | combine(Fact, AgeValue, CategoryValue) | sharpen(Fact, AgeValue)
@@ -47,7 +60,17 @@ pub fn banded_answer(name: Str, ages: [Int], goal: OfferedGoal = 3) -> Answer {
   Answer(name, Setup { crowd_size: 12, goal, visible: [:age] }, bands_from(ages))
 }
 
+// The class's list for that puzzle, with no answers yet.
+pub fn empty_roster() -> Roster {
+  twelve = Puzzle { people: crowd.invent(1, 12), visible: [:age], goal: 3 }
+  Roster(Setup { crowd_size: 12, visible: [:age] }, planner.plan(twelve))
+}
+
 pub fn link_for(handed: Answer) -> Text { "/?handin={handed.code()}" }
+
+pub fn banded_link(name: Str, ages: [Int], goal: OfferedGoal = 3) -> Text {
+  link_for(banded_answer(name, ages, goal: goal))
+}
 
 pub fn signed(body: Str) -> Text { "{body}.{Int(crc.crc32(0, body)).hex(8)}" }
 

@@ -1,6 +1,5 @@
 import ./crowd { CrowdNumber, CrowdSize }
-import ./examples { Change, blur_from }
-import ./facts { Fact }
+import ./examples { Change, blur_from, facts_except }
 
 fn is_on_rug(at: Point, spot: Spot) -> Bool {
   (at.x - spot.top.x).abs() < spot.shape.rug_width / 2.0
@@ -22,12 +21,12 @@ fn is_inside(spot: Spot, floor: Floor) -> Bool {
 test "everyone stands on their own huddle's rug, and no huddle overlaps another or the edge" (
   number: CrowdNumber,
   size: CrowdSize,
-  switches: [Bool; 4],
+  hidden: [Bool; 4],
   changes: List<Change>,
   is_phone: Bool,
 ) {
   people = crowd.invent(number, size)
-  lens = Lens { visible: Fact.all.filter(fact => switches[Int(fact)]), blur: blur_from(changes) }
+  lens = Lens { visible: facts_except(hidden), blur: blur_from(changes) }
   (width, height) = if is_phone { (300.0, 150.0) } else { (900.0, 500.0) }
   floor = arrange(huddles.gather(people, lens), lens, width, height)
 

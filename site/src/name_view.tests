@@ -1,7 +1,7 @@
 // A name is a stranger's text, so wherever it shows it has to be set apart from the page's words.
 import test_tabs { BrowserTab, css, open_tab }
 import ./chapters { Chapter }
-import ./examples { banded_answer, link_for }
+import ./examples { banded_link }
 import ./reading { add_answers }
 
 with test_tabs
@@ -28,8 +28,8 @@ test "in every chapter, a name that's taken shows only where it can't turn the w
 ) {
   set_time_limit(120s)
   name = names.judge("Qq" + pieces.map(piece => piece.text).join("")).name() else "Qqש"
-  tab = open_tab(link_for(banded_answer(name, [45])))
-  _ = add_answers(tab, link_for(banded_answer(name, [45], goal: 4)))
+  tab = open_tab(banded_link(name, [45]))
+  _ = add_answers(tab, banded_link(name, [45], goal: 4))
   expect count_shown(tab, "Qq") == 3 and count_apart(tab, "Qq") == 3
   for chapter in Chapter.all {
     tab.click(chapter.title)
@@ -41,13 +41,13 @@ test "in every chapter, a name that's taken shows only where it can't turn the w
 
 test "in a real browser, the report's names stay in order, and no name breaks a sentence up" {
   set_time_limit(120s)
-  tab = open_tab(link_for(banded_answer("Ada", [])))
+  tab = open_tab(banded_link("Ada", []))
   one_line = tab.bounding_box(css(".whose")).height
-  tab.visit(link_for(banded_answer("א\n\n\nב", [45])))
+  tab.visit(banded_link("א\n\n\nב", [45]))
   expect tab.bounding_box(css(".whose")).height < 1.5 * one_line
 
-  links = List.filled_by(58, i => link_for(banded_answer("No. {i}", [])))
-    + ["ש", "ع", "7"].map(name => link_for(banded_answer(name, [])))
+  links = List.filled_by(58, i => banded_link("No. {i}", []))
+    + ["ש", "ع", "7"].map(name => banded_link(name, []))
   expect add_answers(tab, links.join(" ")).ends_with("since a list holds 60: ש, ع and 7.")
   boxes = tab.bounding_boxes(css(".report bdi"))
   expect boxes.size == 3

@@ -1,5 +1,5 @@
 import ./crowd { CrowdNumber }
-import ./examples { five_people }
+import ./examples { facts_except, five_people }
 import ./puzzle { Goal }
 
 fn moves(visible: List<Fact>, goal: Goal) -> List<Move> {
@@ -26,8 +26,8 @@ test "age bands stop widening once they are wide enough" {
   expect blurred.grouping(:age).groups() == [0, 10, 20, 30]
 }
 
-test "every plan ends in success" (number: CrowdNumber, goal: Goal, switches: [Bool; 4]) {
-  visible = Fact.all.filter(fact => switches[Int(fact)])
+test "every plan ends in success" (number: CrowdNumber, goal: Goal, hidden: [Bool; 4]) {
+  visible = facts_except(hidden)
   puzzle = Puzzle { people: crowd.invent(number, max(12, goal) + number % 20), visible, goal }
   expect puzzle.outcome(plan(puzzle).pages_blur()).is_success()
 }
@@ -48,7 +48,7 @@ test "each size's plan begins with the plan for the size below, and adds its own
   number: CrowdNumber,
   hidden: [Bool; 4],
 ) {
-  visible = Fact.all.filter(fact => not hidden[Int(fact)])
+  visible = facts_except(hidden)
   people = crowd.invent(number, 12 + number % 20)
   var expected = List<Move>(), blurred = Blur.exact()
   for goal in 2..=min(20, people.size) {

@@ -5,6 +5,8 @@ pub fn headline(tab: BrowserTab) -> Text { tab.texts(css(".verdict h2")).join(""
 
 pub fn meter(tab: BrowserTab) -> Text { tab.texts(css(".meter strong")).join("") }
 
+pub fn scoreboard(tab: BrowserTab) -> Text { tab.texts(css(".scoreboard [role=status]")).join("") }
+
 pub fn count_hiding(tab: BrowserTab) -> Int { tab.count(css(".floor .face.is-hiding")) }
 
 pub fn count_huddles(tab: BrowserTab) -> Int { tab.count(css(".huddle")) }
@@ -38,7 +40,7 @@ pub fn drawn_sizes(tab: BrowserTab) -> List<Int> {
 pub fn open_twelve(facts: [Str]) -> BrowserTab {
   tab = open_tab("/")
   tab.type("People in the crowd", "12")
-  for fact in facts { tab.click(fact) }
+  press_all(tab, facts)
   tab
 }
 

@@ -1,12 +1,10 @@
 import ./crowd
 import ./detail { percent }
-import ./examples { banded_answer }
+import ./examples { banded_answer, empty_roster }
 import ./model { Marks, Model }
-import ./planner
 
 fn roster_of(answers: [Answer]) -> Roster {
-  twelve = Puzzle { people: crowd.invent(1, 12), visible: [:age], goal: 3 }
-  var roster = Roster(Setup { crowd_size: 12, visible: [:age] }, planner.plan(twelve))
+  var roster = empty_roster()
   for handed in answers { _ = roster.add(handed) }
   roster
 }

@@ -1,12 +1,13 @@
 import test_tabs { BrowserTab, css, open_tab, wait }
 import ./crowd { AgeValue, CategoryValue, CrowdNumber }
+import ./examples { facts_except }
 import ./facts { Fact }
 import ./model { Marks, Model }
 import ./planner
 import ./puzzle { Puzzle }
 import ./reading {
   address_in, class_rows, count_huddles, drawn_sizes, hand_in, headline, huddle_labels, meter,
-  press_all,
+  press_all, scoreboard,
 }
 import ./setup { OfferedGoal }
 
@@ -168,7 +169,7 @@ fn Lesson.compare_scoreboard(edit self) {
     expect @tab.is_visible("Restore my best") == @bests.has(asked)
   }
 
-  standing = @tab.texts(css(".scoreboard [role=status]")).join("")
+  standing = scoreboard(@tab)
   to_beat = pages.percent_lost()
   if to_beat == 0.0 {
     expect standing == "No blurring is needed. Try larger huddles."
@@ -198,8 +199,7 @@ test "a student's turn agrees with the plain model" (
   steps: Steps,
 ) {
   set_time_limit(120s)
-  var both =
-    start(number, few_people(number, goal), goal, Fact.all.filter(fact => not hidden[Int(fact)]))
+  var both = start(number, few_people(number, goal), goal, facts_except(hidden))
   both.play(steps)
 }
 
@@ -214,8 +214,7 @@ test "a teacher sees what the student saw, with a place just if the plain model 
   steps: Steps,
 ) {
   set_time_limit(120s)
-  var both =
-    start(number, few_people(number, goal), goal, Fact.all.filter(fact => not hidden[Int(fact)]))
+  var both = start(number, few_people(number, goal), goal, facts_except(hidden))
   both.tab.click("Your turn")
   for step in steps { both.take_step(step) }
   if both.model.visible.is_empty() { both.take_step(:switch(:age)) }
@@ -248,7 +247,7 @@ test "the page's own blur succeeds at its last step alone, and that's what the c
   set_time_limit(120s)
 
   // With their ages showing, so few people always need some blurring.
-  visible = Fact.all.filter(fact => fact == :age or not hidden[Int(fact)])
+  visible = facts_except(hidden + [false])
   tab = start(number, few_people(number, goal), goal, visible).tab
   tab.click("Blur")
   loop {

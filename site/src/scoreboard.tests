@@ -1,11 +1,11 @@
 import json
 import test_tabs { BrowserTab, css, open_tab, wait }
 import ./examples { bands_from }
-import ./reading { band_ages, drawn_sizes, headline, huddle_labels, meter, open_twelve, press_all }
+import ./reading {
+  band_ages, drawn_sizes, headline, huddle_labels, meter, open_twelve, press_all, scoreboard,
+}
 
 with test_tabs
-
-fn scoreboard(tab: BrowserTab) -> Text { tab.texts(css(".scoreboard [role=status]")).join("") }
 
 // The page's bands of 20 years hold 5 and 7 people, which hides 31 of the 66 differences.
 const challenge = "The page lost 47.0% of the detail. Can you lose less? It can't always be done."

@@ -1,5 +1,7 @@
+import ./examples { in_order }
+
 test "a setup reads back from its code" (given: Setup) {
-  setup = Setup { ..given, visible: Fact.all.filter(fact => given.visible.has(fact)) }
+  setup = in_order(given)
   expect Setup.read(setup.code()) == setup
 }
 
@@ -12,7 +14,7 @@ test "facts may be repeated or come in any order, and any mark may follow them" 
   given: Setup,
   after: Text,
 ) {
-  setup = Setup { ..given, visible: Fact.all.filter(fact => given.visible.has(fact)) }
+  setup = in_order(given)
   for mark in " !\"#$%&'()*+,./:;<=>?@[\\]^_`\{|}~é–。".chars {
     expect Setup.read("{given.code()}{mark}{after}") == setup
   }

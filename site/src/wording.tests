@@ -1,5 +1,5 @@
 import ./crowd { CrowdNumber }
-import ./examples { five_people }
+import ./examples { facts_except, five_people }
 import ./grouping { Grouping }
 import ./planner
 import ./puzzle { Goal, Puzzle }
@@ -57,7 +57,7 @@ test "what's said of each step is true of the crowd" (
   goal: Goal,
   hidden: [Bool; 4],
 ) {
-  visible = Fact.all.filter(fact => not hidden[Int(fact)])
+  visible = facts_except(hidden)
   people = crowd.invent(number, max(12, goal) + number % 20)
   plan = planner.plan(Puzzle { people, visible, goal })
   for step, move in plan.moves {
