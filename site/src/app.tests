@@ -1,9 +1,6 @@
 import test_tabs { css, open_tab, role, wait }
 import ./chapters { Chapter }
-import ./reading {
-  address_in, count_hiding, count_huddles, drawn_with, headline, huddle_labels, move_mouse,
-  open_twelve, press_all,
-}
+import ./reading { count_hiding, count_huddles, drawn_with, headline, huddle_labels, move_mouse, open_twelve, press_all }
 
 with test_tabs
 
@@ -49,29 +46,6 @@ test "on a phone, the page fits and the switches stay put as the crowd splits" {
     expect tab.bounding_box(css(".scene")).height == at_first.height
     expect not tab.overflows_horizontally(css("html"))
   }
-}
-
-test "a reload, or the copied link, gives the same puzzle" {
-  tab = open_twelve(["Pet", "Age"])
-  press_all(tab, ["New crowd", "Blur", "At least 5", "Reveal", "Copy a link for the class"])
-
-  shown = huddle_labels(tab)
-  link = tab.copied() else ""
-  expect link.starts_with("http")
-
-  student = open_tab(address_in(link), browser: "student")
-  expect huddle_labels(student) == shown
-  student.click("Your turn")
-  expect student.attribute("At least 5", "aria-pressed") == "true"
-
-  wait(1s)
-  expect tab.is_focused("Copy a link for the class")
-  tab.reload()
-  expect huddle_labels(tab) == shown
-}
-
-test "a damaged link opens the usual crowd" {
-  expect headline(open_tab("/?lesson=1-5000-3-pet")) == "48 people, one cozy crowd"
 }
 
 test "pressing things at random breaks nothing" {

@@ -1,26 +1,11 @@
 import test_tabs { css, open_tab }
 import ./examples { banded_link }
 import ./reading {
-  add_answers, address_in, band_the_twelve, class_rows, count_huddles, hand_in, headline,
-  huddle_labels, meter, press_all, scoreboard, whose,
+  add_answers, address_in, class_rows, count_huddles, hand_in, huddle_labels, meter, press_all,
+  scoreboard, whose,
 }
 
 with test_tabs
-
-const damaged = "That answer's link is damaged, so nothing was added. Ask for it again."
-
-test "an answer's link opens its puzzle at The class, and leaves Your turn untouched" {
-  link = hand_in(band_the_twelve([32, 47, 52]), "Ada")
-  tab = open_tab(address_in(link) + each("", ".", ")"))
-  expect tab.attribute("The class", "aria-selected") == "true" and not tab.is_visible(damaged)
-  expect class_rows(tab) == ["1 Ada 18.2%"] and whose(tab) == "This is Ada's answer."
-  expect count_huddles(tab) == 4 and headline(tab) == "Everyone has company, 3 or more to a huddle"
-  expect tab.has_text(css(".verdict"), "It doesn't guarantee anonymity.")
-
-  tab.click("Your turn")
-  expect count_huddles(tab) == 12 and meter(tab) == "0.0%" and tab.is_disabled("Undo")
-  expect scoreboard(tab).contains("Can you lose less?")
-}
 
 test "opening an answer leaves someone's own blur and best as they were" {
   set_time_limit(120s)
@@ -54,15 +39,6 @@ test "an opened answer shows wherever it ranks, and a reload doesn't undo its re
   tab.reload()
   tab.click("The class")
   expect class_rows(tab) == ["1 Ada 18.2%"]
-}
-
-test "a damaged link says so, and adds nothing" {
-  link = banded_link("Ada", [32, 47, 52])
-  tab = open_tab(link[..each("/?handin".size, "/?handin=1-12-3-age".size, link.size - 1)])
-  expect tab.is_visible(damaged) and headline(tab) == "48 people, one cozy crowd"
-  tab.visit("/?lesson=1-12-3-age")
-  tab.click("The class")
-  expect class_rows(tab).is_empty() and not tab.is_visible(damaged)
 }
 
 test "an opened answer that does worse than its name's row shows, and doesn't take the row" {

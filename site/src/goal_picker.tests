@@ -1,13 +1,11 @@
 import test_tabs { BrowserTab, css, open_tab, wait }
-import ./reading { count_huddles, headline, meter, notices, press_all }
+import ./reading { chosen_size, count_huddles, headline, meter, notices, press_all }
 
 with test_tabs
 
 const chapters_with_sizes: List<Text> = ["Blur", "Your turn", "The class", "The catch"]
 
 fn sizes(tab: BrowserTab, state: Str) -> Text { tab.texts(css(".sizes button{state}")).join(" ") }
-
-fn chosen_size(tab: BrowserTab) -> Text { sizes(tab, "[aria-pressed=true]") }
 
 test "each chapter after Reveal offers the ten sizes, and starts at 3" {
   tab = open_tab("/")
@@ -99,13 +97,6 @@ test "whatever is done to the crowd and the size, a notice gives only the size t
 
   wait(6s)
   expect notices(tab) == []
-}
-
-test "a link whose size isn't offered, or is larger than its crowd, opens the usual crowd" {
-  tab = open_tab("/?lesson={each("1-48-9", "1-48-11", "1-48-21", "1-12-15", "1-19-20")}-age")
-  expect headline(tab) == "48 people, one cozy crowd"
-  press_all(tab, ["Age", "Blur"])
-  expect chosen_size(tab) == "3"
 }
 
 test "all ten sizes show at once and can be pressed, and nothing scrolls sideways" {

@@ -7,6 +7,10 @@ pub fn meter(tab: BrowserTab) -> Text { tab.texts(css(".meter strong")).join("")
 
 pub fn scoreboard(tab: BrowserTab) -> Text { tab.texts(css(".scoreboard [role=status]")).join("") }
 
+pub fn chosen_size(tab: BrowserTab) -> Text {
+  tab.texts(css(".sizes button[aria-pressed=true]")).join(" ")
+}
+
 pub fn count_hiding(tab: BrowserTab) -> Int { tab.count(css(".floor .face.is-hiding")) }
 
 pub fn count_huddles(tab: BrowserTab) -> Int { tab.count(css(".huddle")) }
