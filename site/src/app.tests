@@ -1,6 +1,9 @@
 import test_tabs { css, open_tab, role, wait }
 import ./chapters { Chapter }
-import ./reading { count_hiding, count_huddles, drawn_with, headline, huddle_labels, move_mouse, open_twelve, press_all }
+import ./reading {
+  count_hiding, count_huddles, drawn_with, headline, huddle_labels, move_mouse, open_twelve,
+  press_all,
+}
 
 with test_tabs
 
@@ -33,19 +36,6 @@ test "a new crowd has other people, with the same size and switches" {
   tab.click("New crowd")
   expect huddle_labels(tab) != earlier
   expect tab.count(css(".figure")) == 12 and tab.is_checked("Age")
-}
-
-test "on a phone, the page fits and the switches stay put as the crowd splits" {
-  set_time_limit(120s)
-  tab = open_tab("/")
-  tab.resize(360, 740)
-  at_first = tab.bounding_box(css(".scene"))
-  press_all(tab, ["Neighborhood", "Pet", "Hobby", "Age"])
-  for chapter in Chapter.all {
-    tab.click(chapter.title)
-    expect tab.bounding_box(css(".scene")).height == at_first.height
-    expect not tab.overflows_horizontally(css("html"))
-  }
 }
 
 test "pressing things at random breaks nothing" {

@@ -1,8 +1,9 @@
 // A name is a stranger's text, so wherever it shows it has to be set apart from the page's words.
 import test_tabs { BrowserTab, css, open_tab }
 import ./chapters { Chapter }
+import ./classroom { open_class }
 import ./examples { banded_link }
-import ./reading { add_answers }
+import ./reading { add_answers, band_the_twelve, class_rows, hand_in }
 
 with test_tabs
 
@@ -12,6 +13,13 @@ fn count_apart(tab: BrowserTab, part: Str) -> Int {
 }
 
 fn count_shown(tab: BrowserTab, part: Str) -> Int { tab.texts(css("body"))[0].count(part) }
+
+test "a name is shown as plain text, and stays out of the headline" {
+  tab = open_class()
+  _ = add_answers(tab, hand_in(band_the_twelve([45]), "<b>100% safe</b>"))
+  expect class_rows(tab) == ["1 <b>100% safe</b> 45.5%"] and tab.count(css("b")) == 0
+  expect not tab.has_text(css(".verdict"), "safe")
+}
 
 table Piece          | text: Str {
   hebrew             | "ש"

@@ -99,6 +99,14 @@ pub fn address_in(link: Str) -> Text { "/?{link.cut('?').1 else ""}" }
 
 pub fn whose(tab: BrowserTab) -> Text { tab.texts(css(".whose")).join("") }
 
+// Returns whose blur The catch shows, its meter and its headline, and goes back to The class.
+pub fn the_catch(tab: BrowserTab) -> Text {
+  tab.click("Next: find the catch")
+  seen = "{tab.texts(css(".introduction"))[0].cut('.').0}, {meter(tab)}, {headline(tab)}"
+  tab.click("The class")
+  seen
+}
+
 // The words of each toast that's showing.
 pub fn notices(tab: BrowserTab) -> List<Text> { tab.texts(css(".toast span")) }
 
