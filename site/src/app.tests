@@ -1,11 +1,34 @@
 import test_tabs { css, open_tab, role, wait }
 import ./chapters { Chapter }
 import ./reading {
-  count_hiding, count_huddles, drawn_with, headline, huddle_labels, move_mouse, open_twelve,
-  press_all,
+  add_answers, band_the_twelve, class_rows, count_hiding, count_huddles, drawn_with, hand_in,
+  headline, huddle_labels, meter, move_mouse, open_twelve, press_all, scoreboard, the_catch,
 }
 
 with test_tabs
+
+test "the lesson in README.md runs as it's written" {
+  set_time_limit(120s)
+  teacher = open_twelve(["Age"])
+  expect headline(teacher) == "12 of 12 are alone"
+  teacher.click("Copy a link for the class")
+  expect (teacher.copied() else "").ends_with("?lesson=1-12-3-age")
+
+  press_all(teacher, ["Blur", "Blur the facts"])
+  wait(10s)
+  expect teacher.has_text(css(".narration"), "Step 3 of 3.") and meter(teacher) == "47.0%"
+  expect teacher.texts(css(".legend li")) == ["20–39", "40–59"]
+
+  ada = band_the_twelve([32, 47, 52])
+  expect scoreboard(ada) == "Your best beats the page, 18.2% to 47.0%!"
+  handed = "{hand_in(ada, "Ada")}\n{hand_in(band_the_twelve([45]), "Cy")}"
+
+  teacher.click("The class")
+  _ = add_answers(teacher, handed)
+  expect class_rows(teacher) == ["1 Ada 18.2%", "2 Cy 45.5%"]
+  teacher.click("Show Cy's answer")
+  expect the_catch(teacher) == "This is Ada's blur, 18.2%, 8 of 12 can still be picked out"
+}
 
 test "the page opens on one crowd, with nobody hiding" {
   tab = open_tab("/")
