@@ -1,8 +1,10 @@
-// A name is a stranger's text, so wherever it shows it has to be set apart from the page's words.
+// A name is a stranger's text. One that's refused mustn't show, and any other has to be set apart
+// from the page's words.
+import json
 import test_tabs { BrowserTab, css, open_tab }
 import ./chapters { Chapter }
 import ./classroom { open_class }
-import ./examples { banded_link }
+import ./examples { banded_link, forged_code }
 import ./reading { add_answers, band_the_twelve, class_rows, hand_in }
 
 with test_tabs
@@ -62,4 +64,33 @@ test "in a real browser, the report's names stay in order, and no name breaks a 
   for i in 1..3 {
     expect boxes[i - 1].x < boxes[i].x or boxes[i - 1].y + boxes[i - 1].height / 2.0 < boxes[i].y
   }
+}
+
+// The first name has U+202E in it, the second is U+200B, and the third is Ben.
+const three_codes: List<Text> = [
+  "1-12-3-age.0000000000000000000000000ppppppppppppppp.e280ae416461.d1cf9ed9",
+  "1-12-3-age.0000000000000000000000000ppppppppppppppp.e2808b.1994ea23",
+  "1-12-3-age.0000000000000ddddddddddddddddddvvvvvvvvv.42656e.9df3b154",
+]
+
+fn accented_code() -> Text { forged_code("Z" + "\u{301}\u{316}".repeat(50_000)) }
+
+test "a link with a name that's refused is damaged" {
+  set_time_limit(120s)
+  tab = open_class()
+  expect add_answers(tab, three_codes.map(code => "?handin={code}").join("\n"))
+    == "Read 1 answer for this puzzle. 2 links were damaged."
+  expect add_answers(tab, "?handin={accented_code()}")
+    == "Read 0 answers for this puzzle. 1 link was damaged."
+  expect class_rows(tab) == ["1 Ben 27.3%"]
+}
+
+test "a saved answer with a name that's refused is dropped, and the rest of its list stays" {
+  set_time_limit(120s)
+  tab = open_class()
+  codes = three_codes + [accented_code()]
+  tab.store(:tab, "answers", "\{\"lists\":\{\"1-12-3-age\":{json.encode(codes)}}}")
+  tab.reload()
+  tab.click("The class")
+  expect class_rows(tab) == ["1 Ben 27.3%"]
 }

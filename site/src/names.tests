@@ -1,9 +1,6 @@
-import json
-import test_tabs
+// The rule itself. What the page does with a name is tested in hand_in.tests and name_view.tests.
 import ./answer { Answer }
-import ./classroom { open_class }
 import ./examples { forged_code }
-import ./reading { add_answers, class_rows }
 
 test "a name has 1 to 20 characters, as a reader counts them" {
   expect judge(each("", "   ", "\u{a0}\u{3000}", "W".repeat(21))).name() is none
@@ -46,34 +43,4 @@ test "a link is read just if its name has 1 to 20 characters, of at most 16 code
   is_good = 1 <= characters.size <= 20 and characters.all(((_, count)) => 1 + count <= 16)
   expect (judge(name).name() is not none) == is_good
   expect Answer.read(forged_code(name))?.name == judge(name).name()
-}
-
-// The first name has U+202E in it, the second is U+200B, and the third is Ben.
-const three_codes: List<Text> = [
-  "1-12-3-age.0000000000000000000000000ppppppppppppppp.e280ae416461.d1cf9ed9",
-  "1-12-3-age.0000000000000000000000000ppppppppppppppp.e2808b.1994ea23",
-  "1-12-3-age.0000000000000ddddddddddddddddddvvvvvvvvv.42656e.9df3b154",
-]
-
-fn accented_code() -> Text { forged_code("Z" + "\u{301}\u{316}".repeat(50_000)) }
-
-test "a link with a name that's refused is damaged" with test_tabs {
-  set_time_limit(120s)
-  tab = open_class()
-  expect add_answers(tab, three_codes.map(code => "?handin={code}").join("\n"))
-    == "Read 1 answer for this puzzle. 2 links were damaged."
-  expect add_answers(tab, "?handin={accented_code()}")
-    == "Read 0 answers for this puzzle. 1 link was damaged."
-  expect class_rows(tab) == ["1 Ben 27.3%"]
-}
-
-test "a saved answer with a name that's refused is dropped, and the rest of its list stays"
-    with test_tabs {
-  set_time_limit(120s)
-  tab = open_class()
-  codes = three_codes + [accented_code()]
-  tab.store(:tab, "answers", "\{\"lists\":\{\"1-12-3-age\":{json.encode(codes)}}}")
-  tab.reload()
-  tab.click("The class")
-  expect class_rows(tab) == ["1 Ben 27.3%"]
 }
